@@ -1,0 +1,63 @@
+// The shape of the peach's skin: a grid that wraps around from side to side and from top to bottom.
+
+pub const width = 26
+pub const height = 20
+pub const area = width * height
+
+// A cell's position, counted row by row.
+pub type Spot = Int where 0 <= it < area
+
+pub table Direction | east: Int | south: Int {
+  up                | 0         | -1
+  down              | 0         | 1
+  left              | -1        | 0
+  right             | 1         | 0
+}
+
+// Any column and row name a spot, since both wrap around.
+pub fn spot_at(column: Int, row: Int) -> Spot {
+  row.floor_mod(height) * width + column.floor_mod(width)
+}
+
+pub fn column_of(spot: Spot) -> Int { spot % width }
+pub fn row_of(spot: Spot) -> Int { spot / width }
+
+pub fn shifted(spot: Spot, east: Int, south: Int) -> Spot {
+  spot_at(column_of(spot) + east, row_of(spot) + south)
+}
+
+pub fn step(spot: Spot, direction: Direction) -> Spot {
+  shifted(spot, direction.east, direction.south)
+}
+
+// The eight cells that touch this one. The first four share a side with it, and the rest a corner.
+pub fn around(spot: Spot) -> [Spot; 8] {
+  [
+    shifted(spot, 0, -1),
+    shifted(spot, 0, 1),
+    shifted(spot, -1, 0),
+    shifted(spot, 1, 0),
+    shifted(spot, -1, -1),
+    shifted(spot, 1, 1),
+    shifted(spot, 1, -1),
+    shifted(spot, -1, 1),
+  ]
+}
+
+// Says whether two different cells share a side or a corner. It doesn't use `around`, so that the
+// rules about touching don't rest on that list being complete.
+pub spec fn touches(a: Spot, b: Spot) -> Bool {
+  columns = (a % width - b % width).abs()
+  rows = (a / width - b / width).abs()
+  a != b and (columns <= 1 or columns == width - 1) and (rows <= 1 or rows == height - 1)
+}
+
+pub proof fn around_lists_what_touches(a: Spot, b: Spot) {
+  claim around(a).has(b) == touches(a, b)
+}
+
+expect step(spot_at(0, 0), :left) == spot_at(25, 0)
+expect step(spot_at(25, 7), :right) == spot_at(0, 7)
+expect step(spot_at(3, 0), :up) == spot_at(3, 19)
+expect step(spot_at(3, 19), :down) == spot_at(3, 0)
+expect around(spot_at(0, 0)).has(spot_at(25, 19))

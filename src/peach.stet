@@ -1,0 +1,133 @@
+// The peach's skin, and how molds grow over it.
+import arrays
+import ./grid { Spot, area, around, touches }
+
+pub type Mold = blue | green | violet | white
+
+// How much wear a cell's skin takes before it gives way to mold.
+pub const toughness = 80
+
+pub type Wear = Int where 0 <= it < toughness
+
+pub type Cell =
+  | skin(Wear)  // bare for now
+  | road        // bare for good
+  | mold(Mold)
+
+pub type Cells = [Cell; area]
+
+pub type Peach { pub readonly cells: Cells, pub readonly bruised: [Bool; area] }
+  // Different molds never touch, even at a corner.
+  claim every a: Spot, b: Spot {
+    if touches(a, b) and @cells[a] is :mold(one) and @cells[b] is :mold(other) { one == other }
+  }
+
+// Returns a peach with no mold on it. Mold will never enter the spots in `roads`.
+pub fn Peach.new(bruises: [Spot], roads: [Spot]) -> Peach {
+  Peach {
+    cells: arrays.filled_by(spot => if roads.has(spot) { :road } else { :skin(0) }),
+    bruised: arrays.filled_by(spot => bruises.has(spot)),
+  }
+}
+
+pub fn Peach.is_bare(self, spot: Spot) -> Bool { @cells[spot] is not :mold(_) }
+
+pub type Unplantable = on_mold | on_road | beside_rival
+
+// Returns the reason why this mold can't be planted here, or none if it can.
+pub fn Peach.refusal(self, spot: Spot, mold: Mold) -> Unplantable? {
+  match @cells[spot] {
+    :mold(_) => :on_mold
+    :road => :on_road
+    :skin(_) if around(spot).any(near => is_rival(@cells[near], mold)) => :beside_rival
+    :skin(_) => none
+  }
+}
+
+fn is_rival(cell: Cell, mold: Mold) -> Bool { cell is :mold(other) and other != mold }
+
+pub fn Peach.plant(edit self, spot: Spot, mold: Mold) {
+  claim fails == ((old self).refusal(spot, mold) is not none)
+  claim if succeeds {
+    (old @cells)[spot] is :skin(_) and @cells[spot] == :mold(mold)
+  }
+
+  claim every other: Spot {
+    if fails or other != spot { @cells[other] == (old @cells)[other] }
+  }
+
+  if @refusal(spot, mold) is some(reason) { fail reason }
+  @cells[spot] = :mold(mold)
+}
+
+// Advances every colony by one turn. Each pass reads only what was there before it began, so the
+// order in which cells are visited can't favor a mold.
+pub fn Peach.grow(edit self) {
+  // Roads stay roads, and mold stays as it is.
+  claim every spot: Spot {
+    if (old @cells)[spot] is not :skin(_) { @cells[spot] == (old @cells)[spot] }
+  }
+
+  // Skin that touches two different molds becomes a road.
+  claim every spot: Spot, one: Mold, other: Mold {
+    if (old @cells)[spot] is :skin(_)
+        and one != other
+        and touches_mold(old @cells, spot, one)
+        and touches_mold(old @cells, spot, other) {
+      @cells[spot] == :road
+    }
+  }
+
+  // A mold only spreads to cells that it already touched.
+  claim every spot: Spot {
+    if (old @cells)[spot] is :skin(_) and @cells[spot] is :mold(mold) {
+      touches_mold(old @cells, spot, mold)
+    }
+  }
+
+  proposed: Cells = arrays.filled_by(spot => proposal(@cells, spot, @bruised[spot]))
+  @cells = arrays.filled_by(spot => outcome(@cells[spot], proposed, spot))
+}
+
+pub spec fn touches_mold(cells: Cells, spot: Spot, mold: Mold) -> Bool {
+  any near: Spot { touches(spot, near) and cells[near] == :mold(mold) }
+}
+
+// Returns what a cell would become this turn if no other cell changed.
+fn proposal(cells: Cells, spot: Spot, is_bruised: Bool) -> Cell {
+  :skin(wear) = cells[spot] else return cells[spot]
+  mold = mold_beside(cells, spot) else return cells[spot]
+  if around(spot).any(near => is_rival(cells[near], mold)) { return :road }
+
+  worn = wear + pressure(cells, spot) * if is_bruised { 2 } else { 1 }
+  if worn < toughness { :skin(worn) } else { :mold(mold) }
+}
+
+// Returns one of the molds that touch this cell.
+pub fn mold_beside(cells: Cells, spot: Spot) -> Mold? {
+  for near in around(spot) {
+    if cells[near] is :mold(mold) { return mold }
+  }
+
+  none
+}
+
+// Mold along a side wears a cell twice as fast as mold at a corner, which keeps colonies round.
+fn pressure(cells: Cells, spot: Spot) -> Int {
+  var total = 0
+  for index, near in around(spot) {
+    if cells[near] is :mold(_) {
+      total += if index < 4 { 2 } else { 1 }
+    }
+  }
+
+  total
+}
+
+// Rivals that propose to take neighboring cells would touch, so neither gets its cell.
+fn outcome(before: Cell, proposed: Cells, spot: Spot) -> Cell {
+  is_contested = before is :skin(_)
+    and proposed[spot] is :mold(mold)
+    and around(spot).any(near => is_rival(proposed[near], mold))
+  if is_contested { :road } else { proposed[spot] }
+}
