@@ -1,4 +1,6 @@
 // The peach's skin, and how molds grow over it.
+part proofs/peach
+
 import arrays
 import ./grid { Spot, area, around, touches }
 
@@ -85,6 +87,12 @@ pub fn Peach.grow(edit self) {
     }
   }
 
+  // Nothing heals, and skin that mold touches always wears.
+  claim every spot: Spot { life_left(@cells[spot]) <= life_left((old @cells)[spot]) }
+  claim every spot: Spot {
+    if is_wearing(old @cells, spot) { life_left(@cells[spot]) < life_left((old @cells)[spot]) }
+  }
+
   proposed: Cells = arrays.filled_by(spot => proposal(@cells, spot, @bruised[spot]))
   @cells = arrays.filled_by(spot => outcome(@cells[spot], proposed, spot))
 }
@@ -130,4 +138,39 @@ fn outcome(before: Cell, proposed: Cells, spot: Spot) -> Cell {
     and proposed[spot] is :mold(mold)
     and around(spot).any(near => is_rival(proposed[near], mold))
   if is_contested { :road } else { proposed[spot] }
+}
+
+// Says whether no mold touches any skin, so that nothing can grow any more. Skin that roads have
+// sealed off stays bare.
+pub fn Peach.is_settled(self) -> Bool {
+  claim result == every spot: Spot { not is_wearing(@cells, spot) }
+
+  for spot in 0..area {
+    if is_wearing(@cells, spot) { return false }
+  }
+
+  true
+}
+
+fn is_wearing(cells: Cells, spot: Spot) -> Bool {
+  cells[spot] is :skin(_) and mold_beside(cells, spot) is not none
+}
+
+// Returns the peach as it will end if nothing more is planted.
+pub fn Peach.settled(self) -> Peach {
+  claim terminates
+  claim result.is_settled()
+
+  var peach = copy self
+  while not peach.is_settled() {
+    decreases peach.cells.sum(cell => life_left(cell))
+
+    peach.grow()
+  }
+
+  peach
+}
+
+spec fn life_left(cell: Cell) -> Int {
+  if cell is :skin(wear) { toughness - wear } else { 0 }
 }

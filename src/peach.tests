@@ -88,3 +88,75 @@ fn mirrored(spot: Spot, origin: Spot) -> Spot {
 }
 
 fn renamed(mold: Mold) -> Mold { Mold.all[3 - Int(mold)] }
+
+test "one mold covers everything but the roads" {
+  peach = sown([at(5, 5, :white)], roads: [spot_at(9, 9)]).settled()
+  expect peach.cells.count(cell => cell == :mold(:white)) == area - 1 and peach.cell(9, 9) == :road
+}
+
+test "skin that roads seal off stays bare" {
+  peach = sown([at(5, 5, :white)], roads: copy around(spot_at(9, 9))[..]).settled()
+  expect peach.cell(9, 9) == :skin(0) and peach.is_settled()
+}
+
+test "a peach with no mold is settled" { expect sown([]).is_settled() }
+
+test "growth matches a plain model" (
+  plantings: List<Planting>,
+  bruises: List<Spot>,
+  roads: List<Spot>,
+) {
+  var peach = sown(plantings, bruises, roads)
+  for _ in 0..60 {
+    expected = List.filled_by(area, spot => plain_next(peach, spot % 26, spot / 26))
+    peach.grow()
+    expect peach.cells[..] == expected[..]
+  }
+}
+
+// The model lists the molds that claim each cell, and then applies the spec's words to those lists.
+fn plain_next(peach: Peach, column: Int, row: Int) -> Cell {
+  :skin(wear) = plain_cell(peach, column, row) else return plain_cell(peach, column, row)
+  if plain_touching(peach, column, row).size > 1 { return :road }
+  mold = plain_claim(peach, column, row) else return :skin(wear + plain_wear(peach, column, row))
+  for x in column - 1..=column + 1 {
+    for y in row - 1..=row + 1 {
+      if plain_claim(peach, x, y) is some(other) and other != mold { return :road }
+    }
+  }
+
+  :mold(mold)
+}
+
+fn plain_claim(peach: Peach, column: Int, row: Int) -> Mold? {
+  :skin(wear) = plain_cell(peach, column, row) else return none
+  [mold] = plain_touching(peach, column, row) else return none
+  if wear + plain_wear(peach, column, row) >= 80 { mold } else { none }
+}
+
+fn plain_touching(peach: Peach, column: Int, row: Int) -> List<Mold> {
+  var molds = List<Mold>()
+  for x in column - 1..=column + 1 {
+    for y in row - 1..=row + 1 {
+      if plain_cell(peach, x, y) is :mold(mold) { _ = molds.push_unique(mold) }
+    }
+  }
+
+  molds
+}
+
+fn plain_wear(peach: Peach, column: Int, row: Int) -> Int {
+  var wear = 0
+  for x in column - 1..=column + 1 {
+    for y in row - 1..=row + 1 {
+      if plain_cell(peach, x, y) is :mold(_) {
+        wear += if x == column or y == row { 2 } else { 1 }
+      }
+    }
+  }
+
+  if peach.bruised[plain_index(column, row)] { 2 * wear } else { wear }
+}
+
+fn plain_cell(peach: Peach, column: Int, row: Int) -> Cell { peach.cells[plain_index(column, row)] }
+fn plain_index(column: Int, row: Int) -> Int { (row + 20) % 20 * 26 + (column + 26) % 26 }

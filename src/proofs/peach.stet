@@ -1,0 +1,65 @@
+// Lemmas about growth: that it ends, and that it's fair.
+part of peach
+
+// Adds up the life that's left in the first `count` cells.
+spec fn total_life(cells: Cells, count: Int) -> Int {
+  claim result >= 0
+
+  if 0 < count <= area { total_life(cells, count - 1) + life_left(cells[count - 1]) } else { 0 }
+}
+
+proof fn total_life_falls(before: Cells, after: Cells, count: Int) {
+  require 0 <= count <= area
+  require every spot: Spot { life_left(after[spot]) <= life_left(before[spot]) }
+  claim total_life(after, count) <= total_life(before, count)
+  claim every spot in 0..count {
+    if life_left(after[spot]) < life_left(before[spot]) {
+      total_life(after, count) < total_life(before, count)
+    }
+  }
+
+  if count > 0 { total_life_falls(before, after, count - 1) }
+}
+
+fn Peach.grown(self) -> Peach {
+  var peach = copy self
+  peach.grow()
+  peach
+}
+
+pub proof fn a_settled_peach_stays_as_it_is(peach: Peach, spot: Spot) {
+  require peach.is_settled()
+  claim peach.grown().cells[spot] == peach.cells[spot]
+}
+
+// If two molds trade places before a turn, they have just traded places after it.
+pub proof fn no_mold_is_favored(peach: Peach, traded: Peach, one: Mold, other: Mold, spot: Spot) {
+  require traded.bruised == peach.bruised
+  require every each: Spot { traded.cells[each] == trade(peach.cells[each], one, other) }
+  claim traded.grown().cells[spot] == trade(peach.grown().cells[spot], one, other)
+
+  prove every near: Spot {
+    proposal(traded.cells, near, peach.bruised[near])
+      == trade(proposal(peach.cells, near, peach.bruised[near]), one, other)
+  } by {
+    proposals_trade(peach.cells, traded.cells, one, other, near, peach.bruised[near])
+  }
+}
+
+proof fn proposals_trade(
+  cells: Cells,
+  traded: Cells,
+  one: Mold,
+  other: Mold,
+  spot: Spot,
+  is_bruised: Bool,
+) {
+  require every each: Spot { traded[each] == trade(cells[each], one, other) }
+  claim proposal(traded, spot, is_bruised) == trade(proposal(cells, spot, is_bruised), one, other)
+
+  prove pressure(traded, spot) == pressure(cells, spot)
+}
+
+spec fn trade(cell: Cell, one: Mold, other: Mold) -> Cell {
+  if cell == :mold(one) { :mold(other) } else if cell == :mold(other) { :mold(one) } else { cell }
+}
