@@ -56,6 +56,15 @@ pub proof fn around_lists_what_touches(a: Spot, b: Spot) {
   claim around(a).has(b) == touches(a, b)
 }
 
+pub spec fn shares_side(a: Spot, b: Spot) -> Bool {
+  touches(a, b) and (a % width == b % width or a / width == b / width)
+}
+
+pub proof fn steps_cross_every_side(a: Spot, b: Spot) {
+  claim shares_side(a, b)
+    == (b == step(a, :up) or b == step(a, :down) or b == step(a, :left) or b == step(a, :right))
+}
+
 expect step(spot_at(0, 0), :left) == spot_at(25, 0)
 expect step(spot_at(25, 7), :right) == spot_at(0, 7)
 expect step(spot_at(3, 0), :up) == spot_at(3, 19)

@@ -153,6 +153,8 @@ pub fn Peach.is_settled(self) -> Bool {
 }
 
 fn is_wearing(cells: Cells, spot: Spot) -> Bool {
+  claim result == (cells[spot] is :skin(_) and any near: Spot { touches(spot, near) and cells[near] is :mold(_) })
+
   cells[spot] is :skin(_) and mold_beside(cells, spot) is not none
 }
 
