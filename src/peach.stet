@@ -26,6 +26,8 @@ pub type Peach { pub readonly cells: Cells, pub readonly bruised: [Bool; area] }
 
 // Returns a peach with no mold on it. Mold will never enter the spots in `roads`.
 pub fn Peach.new(bruises: [Spot], roads: [Spot]) -> Peach {
+  claim every spot in roads { result.cells[spot] == :road }
+
   Peach {
     cells: arrays.filled_by(spot => if roads.has(spot) { :road } else { :skin(0) }),
     bruised: arrays.filled_by(spot => bruises.has(spot)),

@@ -1,0 +1,106 @@
+// One game: the mite, her spores, and the score.
+import ./grid { Direction, Spot, around, shares_side, step }
+import ./peach { Mold, Peach }
+import ./routes { distances, is_reachable }
+
+pub data Spore { spot: Spot, mold: Mold }
+
+// How a peach starts out. The nest covers its spot and the eight around it.
+pub data Layout {
+  nest: Spot,
+  wells: List<Spot> = [],
+  bruises: List<Spot> = [],
+  colonies: List<Spore> = [],  // already planted
+  spores: List<Spore> = [],    // lying about, to be picked up
+}
+
+pub type Action = walk(Direction) | wait | plant(Mold)
+
+pub type Refusal = settled | blocked | no_spore | unplantable(peach.Unplantable)
+
+pub type Game {
+  pub readonly peach: Peach,
+  pub readonly nest: Spot,
+  pub readonly wells: List<Spot>,
+  pub readonly spores: List<Spore>,
+  pub readonly mite: Spot,
+  pub readonly pouch: List<Mold> = [],
+  pub readonly turn: Size = 0,
+}
+  // The nest and the wells are never overgrown.
+  claim @peach.cells[@nest] == :road
+  claim every spot in around(@nest) { @peach.cells[spot] == :road }
+  claim every well in @wells { @peach.cells[well] == :road }
+
+// Fails if one of the layout's colonies can't be planted.
+pub fn Game.new(layout: Layout) -> Game {
+  var roads = copy layout.wells
+  roads.push(layout.nest)
+  roads.extend(around(layout.nest))
+  var peach = Peach.new(layout.bruises, roads)
+  for colony in layout.colonies { peach.plant(colony.spot, colony.mold) }
+  Game { peach, nest: layout.nest, wells: layout.wells, spores: layout.spores, mite: layout.nest }
+}
+
+pub fn Game.is_over(self) -> Bool { @peach.is_settled() }
+
+// Returns the reason why the mite can't do this now, or none if she can.
+pub fn Game.refusal(self, action: Action) -> Refusal? {
+  if @is_over() { return :settled }
+  match action {
+    :walk(direction) if not @peach.is_bare(step(@mite, direction)) => :blocked
+    :walk(_) | :wait => none
+    :plant(mold) if not @pouch.has(mold) => :no_spore
+    :plant(mold) => :unplantable(try @peach.refusal(@mite, mold))
+  }
+}
+
+// Walking and waiting take a turn, in which the molds grow. Planting takes no time.
+pub fn Game.act(edit self, action: Action) {
+  claim fails == ((old self).refusal(action) is not none)
+  claim if fails { identical(self, old self) }
+
+  // She moves one cell at a time, and never onto mold.
+  claim @mite == old @mite
+    or (shares_side(old @mite, @mite) and (old @peach).cells[@mite] is not :mold(_))
+
+  // A road never closes.
+  claim every spot: Spot {
+    if (old @peach).cells[spot] == :road { @peach.cells[spot] == :road }
+  }
+
+  if @refusal(action) is some(reason) { fail reason }
+  match action {
+    :walk(direction) => {
+      @mite = step(@mite, direction)
+      @pick_up()
+      @pass_turn()
+    }
+    :wait => @pass_turn()
+    :plant(mold) => {
+      @peach.plant(@mite, mold) catch _ { panic("`refusal` has checked the spot") }
+      _ = @pouch.remove(@pouch.find(mold) else panic("`refusal` has checked the pouch"))
+    }
+  }
+}
+
+fn Game.pick_up(edit self) {
+  if @spores.find_where(spore => spore.spot == @mite) is some(index) {
+    @pouch.push(@spores.remove(index).mold)
+  }
+}
+
+fn Game.pass_turn(edit self) {
+  @peach.grow()
+  @spores.retain(spore => @peach.is_bare(spore.spot))
+  @turn += 1
+}
+
+// Counts the wells that can be reached from the nest now. It's the final score once the game is
+// over.
+pub fn Game.score(self) -> Size {
+  claim result == @wells.count(well => is_reachable(@peach, @nest, well))
+
+  from_nest = distances(@peach, @nest)
+  @wells.count(well => from_nest[well] is not none)
+}
