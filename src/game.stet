@@ -42,6 +42,13 @@ pub fn Game.new(layout: Layout) -> Game {
   Game { peach, nest: layout.nest, wells: layout.wells, spores: layout.spores, mite: layout.nest }
 }
 
+// Fails if the game refuses one of the actions.
+pub fn Game.replay(layout: Layout, actions: [Action]) -> Game {
+  var game = Game.new(layout)
+  for action in actions { game.act(action) }
+  game
+}
+
 pub fn Game.is_over(self) -> Bool { @peach.is_settled() }
 
 // Returns the reason why the mite can't do this now, or none if she can.
@@ -101,6 +108,13 @@ fn Game.pass_turn(edit self) {
 pub fn Game.score(self) -> Size {
   claim result == @wells.count(well => is_reachable(@peach, @nest, well))
 
-  from_nest = distances(@peach, @nest)
+  @score_on(@peach)
+}
+
+// The final score if she plants nothing more.
+pub fn Game.expected_score(self) -> Size { @score_on(@peach.settled()) }
+
+fn Game.score_on(self, peach: Peach) -> Size {
+  from_nest = distances(peach, @nest)
   @wells.count(well => from_nest[well] is not none)
 }

@@ -32,16 +32,31 @@ pub fn step(spot: Spot, direction: Direction) -> Spot {
 
 // The eight cells that touch this one. The first four share a side with it, and the rest a corner.
 pub fn around(spot: Spot) -> [Spot; 8] {
+  claim every other: Spot { result.has(other) == touches(spot, other) }
+
+  // Forecasts spend most of their time here, so this avoids the divisions in `shifted`.
+  column = column_of(spot)
+  up = if spot < width { area - width } else { -width }
+  down = if spot >= area - width { width - area } else { width }
+  left = if column == 0 { width - 1 } else { -1 }
+  right = if column == width - 1 { 1 - width } else { 1 }
   [
-    shifted(spot, 0, -1),
-    shifted(spot, 0, 1),
-    shifted(spot, -1, 0),
-    shifted(spot, 1, 0),
-    shifted(spot, -1, -1),
-    shifted(spot, 1, 1),
-    shifted(spot, 1, -1),
-    shifted(spot, -1, 1),
+    spot + up,
+    spot + down,
+    spot + left,
+    spot + right,
+    spot + up + left,
+    spot + down + right,
+    spot + up + right,
+    spot + down + left,
   ]
+}
+
+// The square of the straight distance between two spots, the shorter way around.
+pub fn squared_distance(a: Spot, b: Spot) -> Int {
+  columns = (column_of(a) - column_of(b)).abs()
+  rows = (row_of(a) - row_of(b)).abs()
+  min(columns, width - columns).pow(2) + min(rows, height - rows).pow(2)
 }
 
 // Says whether two different cells share a side or a corner. It doesn't use `around`, so that the
@@ -50,10 +65,6 @@ pub spec fn touches(a: Spot, b: Spot) -> Bool {
   columns = (a % width - b % width).abs()
   rows = (a / width - b / width).abs()
   a != b and (columns <= 1 or columns == width - 1) and (rows <= 1 or rows == height - 1)
-}
-
-pub proof fn around_lists_what_touches(a: Spot, b: Spot) {
-  claim around(a).has(b) == touches(a, b)
 }
 
 pub spec fn shares_side(a: Spot, b: Spot) -> Bool {
@@ -70,3 +81,4 @@ expect step(spot_at(25, 7), :right) == spot_at(0, 7)
 expect step(spot_at(3, 0), :up) == spot_at(3, 19)
 expect step(spot_at(3, 19), :down) == spot_at(3, 0)
 expect around(spot_at(0, 0)).has(spot_at(25, 19))
+expect squared_distance(spot_at(1, 1), spot_at(24, 17)) == 25

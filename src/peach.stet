@@ -43,12 +43,16 @@ pub fn Peach.refusal(self, spot: Spot, mold: Mold) -> Unplantable? {
   match @cells[spot] {
     :mold(_) => :on_mold
     :road => :on_road
-    :skin(_) if around(spot).any(near => is_rival(@cells[near], mold)) => :beside_rival
+    :skin(_) if touches_rival(@cells, spot, mold) => :beside_rival
     :skin(_) => none
   }
 }
 
-fn is_rival(cell: Cell, mold: Mold) -> Bool { cell is :mold(other) and other != mold }
+fn touches_rival(cells: Cells, spot: Spot, mold: Mold) -> Bool {
+  claim result == any near: Spot { touches(spot, near) and cells[near] is :mold(other) and other != mold }
+
+  around(spot).any(near => cells[near] is :mold(other) and other != mold)
+}
 
 pub fn Peach.plant(edit self, spot: Spot, mold: Mold) {
   claim fails == ((old self).refusal(spot, mold) is not none)
@@ -95,7 +99,7 @@ pub fn Peach.grow(edit self) {
     if is_wearing(old @cells, spot) { life_left(@cells[spot]) < life_left((old @cells)[spot]) }
   }
 
-  proposed: Cells = arrays.filled_by(spot => proposal(@cells, spot, @bruised[spot]))
+  proposed = @proposals()
   @cells = arrays.filled_by(spot => outcome(@cells[spot], proposed, spot))
 }
 
@@ -103,11 +107,17 @@ pub spec fn touches_mold(cells: Cells, spot: Spot, mold: Mold) -> Bool {
   any near: Spot { touches(spot, near) and cells[near] == :mold(mold) }
 }
 
+fn Peach.proposals(self) -> Cells {
+  arrays.filled_by(spot => proposal(@cells, spot, @bruised[spot]))
+}
+
 // Returns what a cell would become this turn if no other cell changed.
 fn proposal(cells: Cells, spot: Spot, is_bruised: Bool) -> Cell {
+  claim if cells[spot] is :skin(_) and result is :mold(mold) { touches_mold(cells, spot, mold) }
+
   :skin(wear) = cells[spot] else return cells[spot]
   mold = mold_beside(cells, spot) else return cells[spot]
-  if around(spot).any(near => is_rival(cells[near], mold)) { return :road }
+  if touches_rival(cells, spot, mold) { return :road }
 
   worn = wear + pressure(cells, spot) * if is_bruised { 2 } else { 1 }
   if worn < toughness { :skin(worn) } else { :mold(mold) }
@@ -115,6 +125,9 @@ fn proposal(cells: Cells, spot: Spot, is_bruised: Bool) -> Cell {
 
 // Returns one of the molds that touch this cell.
 pub fn mold_beside(cells: Cells, spot: Spot) -> Mold? {
+  claim if result is some(mold) { touches_mold(cells, spot, mold) }
+  claim if result is none { every mold: Mold { not touches_mold(cells, spot, mold) } }
+
   for near in around(spot) {
     if cells[near] is :mold(mold) { return mold }
   }
@@ -138,7 +151,7 @@ fn pressure(cells: Cells, spot: Spot) -> Int {
 fn outcome(before: Cell, proposed: Cells, spot: Spot) -> Cell {
   is_contested = before is :skin(_)
     and proposed[spot] is :mold(mold)
-    and around(spot).any(near => is_rival(proposed[near], mold))
+    and touches_rival(proposed, spot, mold)
   if is_contested { :road } else { proposed[spot] }
 }
 

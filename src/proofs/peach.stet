@@ -38,12 +38,17 @@ pub proof fn no_mold_is_favored(peach: Peach, traded: Peach, one: Mold, other: M
   require every each: Spot { traded.cells[each] == trade(peach.cells[each], one, other) }
   claim traded.grown().cells[spot] == trade(peach.grown().cells[spot], one, other)
 
-  prove every near: Spot {
-    proposal(traded.cells, near, peach.bruised[near])
-      == trade(proposal(peach.cells, near, peach.bruised[near]), one, other)
-  } by {
+  spec before = peach.proposals()
+  spec after = traded.proposals()
+  prove every near: Spot { after[near] == trade(before[near], one, other) } by {
     proposals_trade(peach.cells, traded.cells, one, other, near, peach.bruised[near])
   }
+  outcomes_trade(before, after, one, other, spot, peach.cells[spot])
+}
+
+proof fn outcomes_trade(proposed: Cells, traded: Cells, one: Mold, other: Mold, spot: Spot, cell: Cell) {
+  require every each: Spot { traded[each] == trade(proposed[each], one, other) }
+  claim outcome(trade(cell, one, other), traded, spot) == trade(outcome(cell, proposed, spot), one, other)
 }
 
 proof fn proposals_trade(
