@@ -64,7 +64,7 @@ test "nothing can be done once the peach has settled" {
 test "only the wells on the nest's roads count" {
   // The colonies meet along column 5, and again around the back along column 18.
   wells = [spot_at(5, 15), spot_at(6, 12), spot_at(9, 5), spot_at(18, 5)]
-  var game = garden([spore(1, 15, :blue), spore(9, 15, :white)], wells)
+  var game = garden([spore(1, 15, :blue), spore(9, 15, :gray)], wells)
   game.wait_out()
   expect game.score() == 2
 }

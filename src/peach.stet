@@ -4,7 +4,7 @@ part proofs/peach
 import arrays
 import ./grid { Spot, area, around, touches }
 
-pub type Mold = blue | green | violet | white
+pub type Mold = blue | green | violet | gray
 
 // How much wear a cell's skin takes before it gives way to mold.
 pub const toughness = 80
@@ -49,7 +49,9 @@ pub fn Peach.refusal(self, spot: Spot, mold: Mold) -> Unplantable? {
 }
 
 fn touches_rival(cells: Cells, spot: Spot, mold: Mold) -> Bool {
-  claim result == any near: Spot { touches(spot, near) and cells[near] is :mold(other) and other != mold }
+  claim result == any near: Spot {
+    touches(spot, near) and cells[near] is :mold(other) and other != mold
+  }
 
   around(spot).any(near => cells[near] is :mold(other) and other != mold)
 }
@@ -126,7 +128,9 @@ fn proposal(cells: Cells, spot: Spot, is_bruised: Bool) -> Cell {
 // Returns one of the molds that touch this cell.
 pub fn mold_beside(cells: Cells, spot: Spot) -> Mold? {
   claim if result is some(mold) { touches_mold(cells, spot, mold) }
-  claim if result is none { every mold: Mold { not touches_mold(cells, spot, mold) } }
+  claim if result is none {
+    every mold: Mold { not touches_mold(cells, spot, mold) }
+  }
 
   for near in around(spot) {
     if cells[near] is :mold(mold) { return mold }
@@ -149,9 +153,8 @@ fn pressure(cells: Cells, spot: Spot) -> Int {
 
 // Rivals that propose to take neighboring cells would touch, so neither gets its cell.
 fn outcome(before: Cell, proposed: Cells, spot: Spot) -> Cell {
-  is_contested = before is :skin(_)
-    and proposed[spot] is :mold(mold)
-    and touches_rival(proposed, spot, mold)
+  is_contested =
+    before is :skin(_) and proposed[spot] is :mold(mold) and touches_rival(proposed, spot, mold)
   if is_contested { :road } else { proposed[spot] }
 }
 
@@ -168,7 +171,9 @@ pub fn Peach.is_settled(self) -> Bool {
 }
 
 fn is_wearing(cells: Cells, spot: Spot) -> Bool {
-  claim result == (cells[spot] is :skin(_) and any near: Spot { touches(spot, near) and cells[near] is :mold(_) })
+  claim result
+    == (cells[spot] is :skin(_)
+      and any near: Spot { touches(spot, near) and cells[near] is :mold(_) })
 
   cells[spot] is :skin(_) and mold_beside(cells, spot) is not none
 }

@@ -90,12 +90,12 @@ fn mirrored(spot: Spot, origin: Spot) -> Spot {
 fn renamed(mold: Mold) -> Mold { Mold.all[3 - Int(mold)] }
 
 test "one mold covers everything but the roads" {
-  peach = sown([at(5, 5, :white)], roads: [spot_at(9, 9)]).settled()
-  expect peach.cells.count(cell => cell == :mold(:white)) == area - 1 and peach.cell(9, 9) == :road
+  peach = sown([at(5, 5, :gray)], roads: [spot_at(9, 9)]).settled()
+  expect peach.cells.count(cell => cell == :mold(:gray)) == area - 1 and peach.cell(9, 9) == :road
 }
 
 test "skin that roads seal off stays bare" {
-  peach = sown([at(5, 5, :white)], roads: copy around(spot_at(9, 9))[..]).settled()
+  peach = sown([at(5, 5, :gray)], roads: copy around(spot_at(9, 9))[..]).settled()
   expect peach.cell(9, 9) == :skin(0) and peach.is_settled()
 }
 

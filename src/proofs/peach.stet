@@ -43,12 +43,21 @@ pub proof fn no_mold_is_favored(peach: Peach, traded: Peach, one: Mold, other: M
   prove every near: Spot { after[near] == trade(before[near], one, other) } by {
     proposals_trade(peach.cells, traded.cells, one, other, near, peach.bruised[near])
   }
+
   outcomes_trade(before, after, one, other, spot, peach.cells[spot])
 }
 
-proof fn outcomes_trade(proposed: Cells, traded: Cells, one: Mold, other: Mold, spot: Spot, cell: Cell) {
+proof fn outcomes_trade(
+  proposed: Cells,
+  traded: Cells,
+  one: Mold,
+  other: Mold,
+  spot: Spot,
+  cell: Cell,
+) {
   require every each: Spot { traded[each] == trade(proposed[each], one, other) }
-  claim outcome(trade(cell, one, other), traded, spot) == trade(outcome(cell, proposed, spot), one, other)
+  claim outcome(trade(cell, one, other), traded, spot)
+    == trade(outcome(cell, proposed, spot), one, other)
 }
 
 proof fn proposals_trade(

@@ -1,0 +1,115 @@
+// How each cell looks. Every kind of cell has its own marks, so the game works without color too.
+import extra/tui
+import ./game { Game }
+import ./grid { Spot }
+import ./peach { Mold, toughness }
+
+pub data Color { red: u8, green: u8, blue: u8 }
+
+pub fn rgb(red: u8, green: u8, blue: u8) -> Color { Color { red, green, blue } }
+
+// Moves this color toward another, by a share from 0 to 1.
+pub fn Color.toward(self, other: Color, share: F64) -> Color {
+  rgb(mix(@red, other.red, share), mix(@green, other.green, share), mix(@blue, other.blue, share))
+}
+
+fn mix(from: u8, to: u8, share: F64) -> u8 {
+  u8((F64(from) + (F64(to) - F64(from)) * share).to_int_clamped(0, 255))
+}
+
+pub fn Color.on_terminal(self) -> tui.Color { :rgb(@red, @green, @blue) }
+
+const white = rgb(255, 255, 255)
+const unripe = rgb(240, 196, 104)
+const ripe = rgb(244, 132, 84)
+const bruise = rgb(158, 88, 60)
+const flesh = rgb(255, 236, 196)
+const bark = rgb(104, 52, 24)
+
+// The skin goes on reddening for this many turns.
+const ripening_turns = 120
+
+// A cell is two characters wide, which makes it about square.
+pub data Tile { marks: Text, ink: Color, paper: Color }
+
+pub fn Tile.style(self) -> tui.Style {
+  tui.Style { color: @ink.on_terminal(), background: @paper.on_terminal(), bold: true }
+}
+
+pub const mite = Tile { marks: "}\{", ink: white, paper: rgb(214, 0, 32) }
+pub const nest = Tile { marks: "##", ink: rgb(196, 140, 56), paper: rgb(236, 196, 120) }
+pub const well = Tile { marks: "()", ink: rgb(255, 200, 40), paper: bark }
+pub const road = Tile { marks: "..", ink: rgb(226, 190, 140), paper: flesh }
+pub const bruised_skin = Tile { marks: "~ ", ink: bark, paper: bruise }
+
+table mold_color(mold: Mold) -> Color {
+  :blue   => rgb(52, 108, 176)
+  :green  => rgb(52, 128, 84)
+  :violet => rgb(124, 72, 156)
+  :gray   => rgb(84, 88, 96)
+}
+
+table mold_marks(mold: Mold) -> Str {
+  :blue   => "%%"
+  :green  => "&&"
+  :violet => "@@"
+  :gray   => "XX"
+}
+
+// The key that takes a spore of this mold in hand.
+pub table key_of(mold: Mold) -> Char {
+  :blue   => '1'
+  :green  => '2'
+  :violet => '3'
+  :gray   => '4'
+}
+
+pub fn colony(mold: Mold) -> Tile {
+  color = mold_color(mold)
+  Tile { marks: mold_marks(mold), ink: color.toward(white, 0.14), paper: color }
+}
+
+pub fn spore(mold: Mold) -> Tile {
+  Tile { marks: "*{key_of(mold)}", ink: white, paper: mold_color(mold).toward(white, 0.12) }
+}
+
+pub fn tile_at(game: Game, spot: Spot) -> Tile {
+  if spot == game.mite { return mite }
+  if game.wells.has(spot) { return well }
+  if spot == game.nest or grid.around(game.nest).has(spot) { return nest }
+  if game.spores.first_where(found => found.spot == spot) is some(found) {
+    return spore(found.mold)
+  }
+
+  match game.peach.cells[spot] {
+    :mold(mold) => colony(mold)
+    :road => road
+    :skin(wear) => skin(game, spot, wear)
+  }
+}
+
+// Skin takes on the color of the mold beside it as it wears, so each turn's growth shows.
+fn skin(game: Game, spot: Spot, wear: Int) -> Tile {
+  ripeness = F64(min(game.turn, ripening_turns)) / F64(ripening_turns)
+  var tile = if game.peach.bruised[spot] {
+    bruised_skin
+  } else {
+    Tile {
+      marks: "  ",
+      ink: bark,
+      paper: unripe.toward(ripe, 0.55 * ripeness + 0.45 * blush(spot)),
+    }
+  }
+
+  if peach.mold_beside(game.peach.cells, spot) is some(mold) {
+    tile.paper = tile.paper.toward(mold_color(mold), 0.55 * F64(wear) / F64(toughness))
+  }
+
+  tile
+}
+
+// Runs from 0 on the peach's pale side to 1 on its red one.
+fn blush(spot: Spot) -> F64 {
+  farthest = grid.squared_distance(0, grid.spot_at(grid.width / 2, grid.height / 2))
+  (F64(grid.squared_distance(spot, grid.spot_at(8, 6))) / F64(farthest)).sqrt()
+}
