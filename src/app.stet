@@ -1,12 +1,29 @@
 // The state of the interface, and what the player can do to it. It knows nothing about the screen.
+import ./forecast { Forecast }
 import ./game { Action, Game, Refusal }
 import ./grid { Direction }
 import ./orchard
 import ./peach { Mold }
 
+// The forecasts for one moment of a game, which are too slow to work out for every frame.
+pub data Outlook {
+  as_planted: Forecast,
+  previews: Map<Mold, Forecast>,  // for each mold that she can plant where she stands
+}
+
+fn Outlook.of(game: Game) -> Outlook {
+  var previews = Map<Mold, Forecast>()
+  for mold in Mold.all {
+    if Forecast.after_planting(game, mold) is some(preview) { previews[mold] = preview }
+  }
+
+  Outlook { as_planted: Forecast.of(game), previews }
+}
+
 pub type App {
   pub readonly number: u32,
   pub readonly game: Game,
+  pub readonly outlook: Outlook,
   pub readonly in_hand: Mold? = none,     // the spore that she's ready to plant
   pub readonly refusal: Refusal? = none,  // why the last key did nothing
 }
@@ -16,7 +33,13 @@ pub fn App.new(number: u32) -> App {
     panic("the orchard has played this layout")
   }
 
-  App { number, game }
+  App { number, outlook: Outlook.of(game), game }
+}
+
+// The forecast to draw, which counts the spore in her hand if she can plant it here.
+pub fn App.forecast(self) -> read Forecast {
+  if @in_hand is some(mold) and @outlook.previews.get(mold) is some(preview) { return preview }
+  @outlook.as_planted
 }
 
 pub fn App.walk(edit self, direction: Direction) { @act(:walk(direction)) }
@@ -46,6 +69,7 @@ fn App.act(edit self, action: Action) {
   }
 
   @refusal = none
+  @outlook = Outlook.of(@game)
   if action is :plant(_) { @in_hand = none }
   if @game.pouch.size > carried { @in_hand = @game.pouch.last() }
 }

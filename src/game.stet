@@ -108,13 +108,6 @@ fn Game.pass_turn(edit self) {
 pub fn Game.score(self) -> Size {
   claim result == @wells.count(well => is_reachable(@peach, @nest, well))
 
-  @score_on(@peach)
-}
-
-// The final score if she plants nothing more.
-pub fn Game.expected_score(self) -> Size { @score_on(@peach.settled()) }
-
-fn Game.score_on(self, peach: Peach) -> Size {
-  from_nest = distances(peach, @nest)
+  from_nest = distances(@peach, @nest)
   @wells.count(well => from_nest[well] is not none)
 }

@@ -1,6 +1,7 @@
 // Makes peaches that can be won. Scouts play a peach that has no wells, planting at random, and
 // then the wells are dug along the roads that one of them left. Her moves are the solution.
 import random { Rng }
+import ./forecast { Forecast }
 import ./game { Action, Game, Layout, Spore }
 import ./grid { Direction, Spot, area, spot_at, squared_distance, step }
 import ./peach { Mold }
@@ -40,15 +41,15 @@ fn is_fair(puzzle: Puzzle) -> Bool {
 // Returns none if the game refuses one of the actions.
 fn final_score(layout: Layout, actions: [Action]) -> Size? {
   game = Game.replay(layout, actions) catch _ { return none }
-  game.expected_score()
+  Forecast.of(game).score
 }
 
 fn attempt(edit rng: Rng) -> Puzzle? {
   layout = try layout_without_wells(edit rng)
   start = Game.new(layout) catch _ { panic("the colonies are spaced apart") }
   scouts = List.filled_by(scout_count, _ => Scout.play(start, edit rng))
-  networks = scouts.map(scout => final_routes(scout.game))
-  idle = final_routes(start)
+  networks = scouts.map(scout => Forecast.of(scout.game).from_nest)
+  idle = Forecast.of(start).from_nest
   occupied = layout.colonies.map(colony => colony.spot) + layout.spores.map(spore => spore.spot)
 
   // A well is only worth reaching if careless planting often misses it.
@@ -68,8 +69,6 @@ fn attempt(edit rng: Rng) -> Puzzle? {
 
   none
 }
-
-fn final_routes(game: Game) -> Distances { distances(game.peach.settled(), nest) }
 
 // Says whether these routes would reach a well at this spot.
 fn passes(routes: Distances, spot: Spot) -> Bool {

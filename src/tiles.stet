@@ -1,5 +1,6 @@
 // How each cell looks. Every kind of cell has its own marks, so the game works without color too.
 import extra/tui
+import ./forecast { Forecast }
 import ./game { Game }
 import ./grid { Spot }
 import ./peach { Mold, toughness }
@@ -38,8 +39,10 @@ pub fn Tile.style(self) -> tui.Style {
 
 pub const mite = Tile { marks: "}\{", ink: white, paper: rgb(214, 0, 32) }
 pub const nest = Tile { marks: "##", ink: rgb(196, 140, 56), paper: rgb(236, 196, 120) }
-pub const well = Tile { marks: "()", ink: rgb(255, 200, 40), paper: bark }
-pub const road = Tile { marks: "..", ink: rgb(226, 190, 140), paper: flesh }
+pub const lost_well = Tile { marks: "()", ink: white, paper: rgb(48, 24, 16) }
+pub const reached_well = Tile { marks: "<>", ink: bark, paper: rgb(255, 232, 0) }
+pub const road = Tile { marks: "::", ink: bark, paper: flesh }
+const cut_off_road = Tile { marks: ". ", ink: bark, paper: rgb(204, 176, 144) }
 pub const bruised_skin = Tile { marks: "~ ", ink: bark, paper: bruise }
 
 table mold_color(mold: Mold) -> Color {
@@ -73,9 +76,13 @@ pub fn spore(mold: Mold) -> Tile {
   Tile { marks: "*{key_of(mold)}", ink: white, paper: mold_color(mold).toward(white, 0.12) }
 }
 
-pub fn tile_at(game: Game, spot: Spot) -> Tile {
+pub fn tile_at(game: Game, forecast: Forecast, spot: Spot) -> Tile {
   if spot == game.mite { return mite }
-  if game.wells.has(spot) { return well }
+  is_reached = forecast.from_nest[spot] is not none
+  if game.wells.has(spot) {
+    return if is_reached { reached_well } else { lost_well }
+  }
+
   if spot == game.nest or grid.around(game.nest).has(spot) { return nest }
   if game.spores.first_where(found => found.spot == spot) is some(found) {
     return spore(found.mold)
@@ -83,8 +90,17 @@ pub fn tile_at(game: Game, spot: Spot) -> Tile {
 
   match game.peach.cells[spot] {
     :mold(mold) => colony(mold)
-    :road => road
+    :road => if is_reached { road } else { cut_off_road }
+    :skin(wear) if forecast.peach.is_bare(spot) => future_road(skin(game, spot, wear), is_reached)
     :skin(wear) => skin(game, spot, wear)
+  }
+}
+
+fn future_road(ground: Tile, is_reached: Bool) -> Tile {
+  if is_reached {
+    Tile { ..road, paper: ground.paper.toward(flesh, 0.5) }
+  } else {
+    Tile { ..cut_off_road, paper: ground.paper.toward(flesh, 0.2) }
   }
 }
 

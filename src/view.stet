@@ -65,18 +65,33 @@ fn sidebar(app: App) {
   ui.label("MITE ON A PEACH", style: bold)
   ui.label("No. {app.number}, turn {app.game.turn}", style: dim)
   ui.label("")
-  ui.label("Pouch", style: bold)
+  ui.label("Wells: {app.outlook.as_planted.score} of {app.game.wells.size}", style: bold)
+  ui.label(if app.game.is_over() { "final score" } else { "if she plants no more" }, style: dim)
+  ui.label("")
+  pouch(app)
+  ui.spacer()
+  ui.text("arrows walk   . wait\n1-4 hold   space plant\nq quit", style: dim)
+}
+
+fn pouch(app: App) {
+  ui.label("Pouch    if planted here", style: bold)
   for mold in Mold.all {
     count = app.game.pouch.count(carried => carried == mold)
-    if count > 0 {
-      is_held = app.in_hand == mold
-      beside(tiles.spore(mold), "{mold.name} x{count}", tui.Style { reverse: is_held })
+    if count == 0 { continue }
+    preview = app.outlook.previews.get(mold)
+    wells = if preview is some(forecast) {
+      forecast.score.with_noun("well", "wells")
+    } else {
+      "can't"
     }
+
+    name = "{mold.name} x{count}"
+    beside(tiles.spore(mold), name.pad_end(13) + wells.pad_start(8), tui.Style {
+      reverse: app.in_hand == mold,
+    })
   }
 
   if app.game.pouch.is_empty() { ui.label("empty", style: dim) }
-  ui.spacer()
-  ui.text("arrows walk   . wait\n1-4 hold   space plant\nq quit", style: dim)
 }
 
 fn beside(tile: Tile, text: Str, style: tui.Style = tui.Style {}) {
@@ -95,7 +110,11 @@ fn advice(app: App) -> Text {
   } else if app.refusal is some(reason) {
     explanation(reason)
   } else if app.in_hand is some(mold) {
-    "Space plants the {mold.name} spore where she stands."
+    if game.refusal(:plant(mold)) is some(reason) {
+      explanation(reason)
+    } else {
+      "Space plants the {mold.name} spore. The dots are the roads that it would leave."
+    }
   } else if not game.pouch.is_empty() {
     "Press a spore's number to hold it."
   } else {

@@ -1,6 +1,7 @@
 // A Session runs the view with no terminal. On peach 1, a green spore lies three steps below the
 // nest.
 import ./grid { spot_at }
+import ./orchard
 
 // Types the keys, and returns the text on the screen.
 fn press(edit app: App, keys: Str, size: (Int, Int) = (80, 24)) -> Text {
@@ -49,4 +50,36 @@ test "waiting until the peach settles shows the score" {
 test "a small window asks for more room" {
   var app = App.new(1)
   expect press(edit app, "", size: each((79, 24), (80, 23))).contains("Enlarge")
+}
+
+test "the board shows the roads of the spore in her hand, and planting keeps them" {
+  var app = App.new(1)
+  previewed = board_of(press(edit app, "sss"))
+  expect board_of(press(edit app, "2")) != previewed
+  expect board_of(press(edit app, "2 ")) == previewed
+}
+
+fn board_of(text: Str) -> List<Text> {
+  text.lines()[..board.rows].map(line => line.pad_end(80).first_bytes(board.columns))
+}
+
+test "the wells that the roads will reach are marked and counted" {
+  var app = App.new(1)
+  expect press(edit app, "").contains("Wells: 0 of 7")
+  text = press(edit app, keys_of(orchard.pick(1).solution))
+  expect text.contains("Wells: 7 of 7") and not board_of(text).any(line => line.contains("()"))
+}
+
+// A scout plants each spore before she fetches the next, so it's still in her hand.
+fn keys_of(actions: [game.Action]) -> Text {
+  var keys = ""
+  for action in actions {
+    keys.add(match action {
+      :walk(direction) => ["w", "s", "a", "d"][Int(direction)]
+      :wait => "."
+      :plant(_) => " "
+    })
+  }
+
+  keys
 }

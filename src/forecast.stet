@@ -1,0 +1,23 @@
+// Looks ahead to how a game will end. The molds take no notice of the mite, so a forecast holds
+// wherever she walks, until she plants again.
+import ./game { Game }
+import ./peach { Mold, Peach }
+import ./routes { Distances, distances, is_reachable }
+
+pub data Forecast { peach: Peach, from_nest: Distances, score: Size }
+
+pub fn Forecast.of(game: Game) -> Forecast {
+  claim result.peach.is_settled()
+  claim result.score == game.wells.count(well => is_reachable(result.peach, game.nest, well))
+
+  peach = game.peach.settled()
+  from_nest = distances(peach, game.nest)
+  Forecast { peach, from_nest, score: game.wells.count(well => from_nest[well] is not none) }
+}
+
+// Returns none if she can't plant this mold where she stands.
+pub fn Forecast.after_planting(game: Game, mold: Mold) -> Forecast? {
+  var trial = copy game
+  trial.act(:plant(mold)) catch _ { return none }
+  Forecast.of(trial)
+}
