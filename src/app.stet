@@ -24,6 +24,7 @@ pub type App {
   pub readonly number: u32,
   pub readonly game: Game,
   pub readonly outlook: Outlook,
+  is_peeled: Bool = false,
   pub readonly in_hand: Mold? = none,     // the spore that she's ready to plant
   pub readonly refusal: Refusal? = none,  // why the last key did nothing
 }
@@ -41,6 +42,11 @@ pub fn App.forecast(self) -> read Forecast {
   if @in_hand is some(mold) and @outlook.previews.get(mold) is some(preview) { return preview }
   @outlook.as_planted
 }
+
+// The round peach hides its far side, so a finished one is always laid flat.
+pub fn App.shows_whole_skin(self) -> Bool { @is_peeled or @game.is_over() }
+
+pub fn App.toggle_map(edit self) { @is_peeled = not @is_peeled }
 
 pub fn App.walk(edit self, direction: Direction) { @act(:walk(direction)) }
 

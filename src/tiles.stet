@@ -21,9 +21,9 @@ fn mix(from: u8, to: u8, share: F64) -> u8 {
 pub fn Color.on_terminal(self) -> tui.Color { :rgb(@red, @green, @blue) }
 
 const white = rgb(255, 255, 255)
-const unripe = rgb(240, 196, 104)
-const ripe = rgb(244, 132, 84)
-const bruise = rgb(158, 88, 60)
+const unripe = rgb(250, 204, 112)
+const ripe = rgb(244, 108, 88)
+const bruise = rgb(170, 98, 62)
 const flesh = rgb(255, 236, 196)
 const bark = rgb(104, 52, 24)
 
@@ -38,7 +38,7 @@ pub fn Tile.style(self) -> tui.Style {
 }
 
 pub const mite = Tile { marks: "}\{", ink: white, paper: rgb(214, 0, 32) }
-pub const nest = Tile { marks: "##", ink: rgb(196, 140, 56), paper: rgb(236, 196, 120) }
+pub const nest = Tile { marks: "##", ink: rgb(190, 130, 50), paper: white }
 pub const lost_well = Tile { marks: "()", ink: white, paper: rgb(48, 24, 16) }
 pub const reached_well = Tile { marks: "<>", ink: bark, paper: rgb(255, 232, 0) }
 pub const road = Tile { marks: "::", ink: bark, paper: flesh }
@@ -110,11 +110,7 @@ fn skin(game: Game, spot: Spot, wear: Int) -> Tile {
   var tile = if game.peach.bruised[spot] {
     bruised_skin
   } else {
-    Tile {
-      marks: "  ",
-      ink: bark,
-      paper: unripe.toward(ripe, 0.55 * ripeness + 0.45 * blush(spot)),
-    }
+    Tile { marks: "  ", ink: bark, paper: unripe.toward(ripe, 0.4 * ripeness + 0.6 * blush(spot)) }
   }
 
   if peach.mold_beside(game.peach.cells, spot) is some(mold) {

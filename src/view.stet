@@ -49,12 +49,13 @@ fn handle_keys(edit app: App) {
 
   if ui.is_pressed(:char(' ')) { app.plant() }
   if ui.is_pressed(:char('.')) { app.wait() }
+  if ui.is_pressed(:char('m')) { app.toggle_map() }
   if ui.is_pressed(:char('q')) { ui.quit() }
 }
 
 fn screen(app: App) {
   ui.row(height: :fixed(board.rows), gap: 1, () => {
-    ui.canvas(width: :fixed(board.columns), draw: (edit frame) => board.draw_flat(edit frame, app))
+    ui.canvas(width: :fixed(board.columns), draw: (edit frame) => board.draw(edit frame, app))
     ui.column(width: :fill, () => sidebar(app))
   })
 
@@ -70,7 +71,7 @@ fn sidebar(app: App) {
   ui.label("")
   pouch(app)
   ui.spacer()
-  ui.text("arrows walk   . wait\n1-4 hold   space plant\nq quit", style: dim)
+  ui.text("arrows walk   . wait\n1-4 hold   space plant\nm map   q quit", style: dim)
 }
 
 fn pouch(app: App) {

@@ -54,7 +54,7 @@ test "a small window asks for more room" {
 
 test "the board shows the roads of the spore in her hand, and planting keeps them" {
   var app = App.new(1)
-  previewed = board_of(press(edit app, "sss"))
+  previewed = board_of(press(edit app, "msss"))
   expect board_of(press(edit app, "2")) != previewed
   expect board_of(press(edit app, "2 ")) == previewed
 }
@@ -66,7 +66,7 @@ fn board_of(text: Str) -> List<Text> {
 test "the wells that the roads will reach are marked and counted" {
   var app = App.new(1)
   expect press(edit app, "").contains("Wells: 0 of 7")
-  text = press(edit app, keys_of(orchard.pick(1).solution))
+  text = press(edit app, "m" + keys_of(orchard.pick(1).solution))
   expect text.contains("Wells: 7 of 7") and not board_of(text).any(line => line.contains("()"))
 }
 
@@ -82,4 +82,16 @@ fn keys_of(actions: [game.Action]) -> Text {
   }
 
   keys
+}
+
+test "the round peach turns under the mite, and m lays it flat" {
+  var app = App.new(1)
+  expect press(edit app, "dddd").lines()[12].contains("######") and app.game.mite == spot_at(17, 10)
+  expect press(edit app, "d".repeat(9)).lines()[12].char_list()[26..28] == ['}', '{']
+  expect press(edit app, "m").lines()[11].starts_with(" }\{")
+}
+
+test "a settled peach shows every well" {
+  var app = App.new(1)
+  expect press(edit app, ".".repeat(300)).count("()") == 7
 }
