@@ -2,7 +2,7 @@
 import ./forecast { Forecast }
 import ./game { Action, Game, Refusal }
 import ./grid { Direction }
-import ./orchard
+import ./orchard { Puzzle }
 import ./peach { Mold }
 
 // The forecasts for one moment of a game, which are too slow to work out for every frame.
@@ -22,6 +22,8 @@ fn Outlook.of(game: Game) -> Outlook {
 
 pub type App {
   pub readonly number: u32,
+  puzzle: Puzzle,
+  history: List<Action> = [],  // replaying these gives `game`
   pub readonly game: Game,
   pub readonly outlook: Outlook,
   is_peeled: Bool = false,
@@ -30,11 +32,9 @@ pub type App {
 }
 
 pub fn App.new(number: u32) -> App {
-  game = Game.new(orchard.pick(number).layout) catch _ {
-    panic("the orchard has played this layout")
-  }
-
-  App { number, outlook: Outlook.of(game), game }
+  puzzle = orchard.pick(number)
+  game = replayed(puzzle, [])
+  App { number, puzzle, outlook: Outlook.of(game), game }
 }
 
 // The forecast to draw, which counts the spore in her hand if she can plant it here.
@@ -67,6 +67,34 @@ pub fn App.choose(edit self, mold: Mold) {
   @in_hand = if @in_hand == mold { none } else { mold }
 }
 
+// Takes back her last step or planting, or a whole run of waiting.
+pub fn App.undo(edit self) {
+  undone = @history.pop() else return
+  while undone is :wait and @history.last() == :wait { _ = @history.pop() }
+  @replay_history()
+  if undone is :plant(mold) { @in_hand = mold }
+}
+
+pub fn App.restart(edit self) {
+  @history.clear()
+  @replay_history()
+}
+
+pub fn App.next_peach(edit self) {
+  self = App { ..App.new(@number +% 1), is_peeled: @is_peeled }
+}
+
+fn App.replay_history(edit self) {
+  @game = replayed(@puzzle, @history)
+  @outlook = Outlook.of(@game)
+  @refusal = none
+  if @in_hand is some(mold) and not @game.pouch.has(mold) { @in_hand = none }
+}
+
+fn replayed(puzzle: Puzzle, history: [Action]) -> Game {
+  Game.replay(puzzle.layout, history) catch _ { panic("all of this has been played before") }
+}
+
 fn App.act(edit self, action: Action) {
   carried = @game.pouch.size
   @game.act(action) catch reason {
@@ -75,6 +103,7 @@ fn App.act(edit self, action: Action) {
   }
 
   @refusal = none
+  @history.push(action)
   @outlook = Outlook.of(@game)
   if action is :plant(_) { @in_hand = none }
   if @game.pouch.size > carried { @in_hand = @game.pouch.last() }

@@ -49,6 +49,9 @@ fn handle_keys(edit app: App) {
 
   if ui.is_pressed(:char(' ')) { app.plant() }
   if ui.is_pressed(:char('.')) { app.wait() }
+  if ui.is_pressed(:char('u')) or ui.is_pressed(:backspace) { app.undo() }
+  if ui.is_pressed(:char('R')) { app.restart() }
+  if ui.is_pressed(:char('N')) { app.next_peach() }
   if ui.is_pressed(:char('m')) { app.toggle_map() }
   if ui.is_pressed(:char('q')) { ui.quit() }
 }
@@ -71,7 +74,10 @@ fn sidebar(app: App) {
   ui.label("")
   pouch(app)
   ui.spacer()
-  ui.text("arrows walk   . wait\n1-4 hold   space plant\nm map   q quit", style: dim)
+  ui.text(
+    "arrows walk   . wait\n1-4 hold   space plant\nu undo   R restart\nm map   N next   q quit",
+    style: dim,
+  )
 }
 
 fn pouch(app: App) {

@@ -95,3 +95,10 @@ test "a settled peach shows every well" {
   var app = App.new(1)
   expect press(edit app, ".".repeat(300)).count("()") == 7
 }
+
+test "u and Backspace undo, R restarts, and N deals the next peach" {
+  var app = App.new(1)
+  expect press(edit app, "dddu\x7f").contains("No. 1, turn 1")
+  expect press(edit app, "dR").contains("No. 1, turn 0")
+  expect press(edit app, "dN").contains("No. 2, turn 0")
+}
