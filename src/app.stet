@@ -20,6 +20,11 @@ fn Outlook.of(game: Game) -> Outlook {
   Outlook { as_planted: Forecast.of(game), previews }
 }
 
+// What's being played for her, one action on each tick.
+pub type Autoplay =
+  | solving   // follows the puzzle's solution, and then goes on to `settling`
+  | settling  // waits until the game is over
+
 pub type App {
   pub readonly number: u32,
   puzzle: Puzzle,
@@ -27,6 +32,7 @@ pub type App {
   pub readonly game: Game,
   pub readonly outlook: Outlook,
   is_peeled: Bool = false,
+  pub readonly autoplay: Autoplay? = none,
   pub readonly in_hand: Mold? = none,     // the spore that she's ready to plant
   pub readonly refusal: Refusal? = none,  // why the last key did nothing
 }
@@ -65,6 +71,29 @@ pub fn App.choose(edit self, mold: Mold) {
 
   @refusal = none
   @in_hand = if @in_hand == mold { none } else { mold }
+}
+
+pub fn App.let_settle(edit self) {
+  if not @game.is_over() { @autoplay = :settling }
+}
+
+pub fn App.show_solution(edit self) {
+  @restart()
+  @autoplay = :solving
+}
+
+// Call this before anything else that the player does.
+pub fn App.stop_autoplay(edit self) { @autoplay = none }
+
+pub fn App.tick(edit self) {
+  if @autoplay == :solving and @puzzle.solution.get(@history.size) is some(action) {
+    @act(action)
+  } else if @autoplay is not none {
+    @wait()
+    @autoplay = :settling
+  }
+
+  if @game.is_over() { @autoplay = none }
 }
 
 // Takes back her last step or planting, or a whole run of waiting.

@@ -1,7 +1,7 @@
 // What the screen shows, and what each key does.
 import extra/term_ui as ui
 import extra/tui
-import ./app { App }
+import ./app { App, Autoplay }
 import ./board
 import ./game { Refusal }
 import ./grid { Direction }
@@ -17,6 +17,7 @@ const dim = tui.Style { dim: true }
 // This runs again after every key or timer, so change the state only inside a handler, such as
 // `if ui.is_pressed(…)` or `if ui.every(…)`.
 pub fn show(edit app: App) {
+  run_autoplay(edit app)
   handle_keys(edit app)
   ui.with_size((width, height) => {
     if width < columns or height < rows {
@@ -26,6 +27,22 @@ pub fn show(edit app: App) {
     } else {
       ui.column(padding: ((width - columns) / 2, (height - rows) / 2), () => screen(app))
     }
+  })
+}
+
+table tick_period(autoplay: Autoplay) -> Duration {
+  :solving  => 180ms
+  :settling => 30ms
+}
+
+fn run_autoplay(edit app: App) {
+  autoplay = app.autoplay else return
+  if ui.every("autoplay", tick_period(autoplay)) { app.tick() }
+
+  // Any key stops it and does nothing more, except for those that leave the program.
+  ui.intercept_keys(event => {
+    app.stop_autoplay()
+    event is not (:key(:char('q'), :plain) | :key(_, :ctrl))
   })
 }
 
@@ -50,6 +67,8 @@ fn handle_keys(edit app: App) {
   if ui.is_pressed(:char(' ')) { app.plant() }
   if ui.is_pressed(:char('.')) { app.wait() }
   if ui.is_pressed(:char('u')) or ui.is_pressed(:backspace) { app.undo() }
+  if ui.is_pressed(:enter) { app.let_settle() }
+  if ui.is_pressed(:char('V')) { app.show_solution() }
   if ui.is_pressed(:char('R')) { app.restart() }
   if ui.is_pressed(:char('N')) { app.next_peach() }
   if ui.is_pressed(:char('m')) { app.toggle_map() }
@@ -75,7 +94,7 @@ fn sidebar(app: App) {
   pouch(app)
   ui.spacer()
   ui.text(
-    "arrows walk   . wait\n1-4 hold   space plant\nu undo   R restart\nm map   N next   q quit",
+    "arrows walk   . wait\n1-4 hold   space plant\nu undo   R restart\nenter settle   V solve\nm map   N next   q quit",
     style: dim,
   )
 }
@@ -114,6 +133,14 @@ fn advice(app: App) -> Text {
   game = app.game
   if game.is_over() {
     "The peach has settled. Her roads reach {game.score()} of {game.wells.size} wells."
+  } else if app.autoplay is some(autoplay) {
+    doing = if autoplay is :solving {
+      "Here's one way to reach every well."
+    } else {
+      "The peach is settling."
+    }
+
+    "{doing} Any key stops."
   } else if app.refusal is some(reason) {
     explanation(reason)
   } else if app.in_hand is some(mold) {

@@ -102,3 +102,41 @@ test "u and Backspace undo, R restarts, and N deals the next peach" {
   expect press(edit app, "dR").contains("No. 1, turn 0")
   expect press(edit app, "dN").contains("No. 2, turn 0")
 }
+
+// Types each set of keys in turn, and lets some time pass after it.
+fn watch(edit app: App, script: [(Str, Duration)]) -> Text {
+  var session = ui.Session.new((80, 24)), text = ""
+  for (keys, time) in script {
+    session.send_keys(keys)
+    for _ in 0..=time.ms() / 180 {
+      text =
+        session.render((edit provider) => with ui.View = edit provider { show(edit app) }).text()
+      session.advance(180ms)
+    }
+  }
+
+  text
+}
+
+test "Enter lets the peach settle" {
+  var app = App.new(1)
+  expect watch(edit app, [("\r", 60s)]).contains("reach 0 of 7 wells") and app.autoplay is none
+}
+
+test "V starts again, and plays a game that reaches every well" {
+  var app = App.new(1)
+  expect watch(edit app, [("sss aV", 60s)]).contains("reach 7 of 7 wells")
+}
+
+test "a key stops the settling, and doesn't move her" {
+  var app = App.new(1)
+  _ = watch(edit app, [("\r", 1s), ("d", 60s)])
+  expect app.autoplay is none and app.game.turn == 6 and app.game.mite == app.game.nest
+}
+
+test "q quits even while the peach is settling" {
+  var app = App.new(1), session = ui.Session.new((80, 24))
+  session.send_keys("\rq")
+  _ = session.render((edit provider) => with ui.View = edit provider { show(edit app) })
+  expect session.has_quit()
+}
