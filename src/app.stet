@@ -32,6 +32,7 @@ pub type App {
   pub readonly game: Game,
   pub readonly outlook: Outlook,
   is_peeled: Bool = false,
+  pub shows_rules: Bool = false,
   pub readonly autoplay: Autoplay? = none,
   pub readonly in_hand: Mold? = none,     // the spore that she's ready to plant
   pub readonly refusal: Refusal? = none,  // why the last key did nothing

@@ -39,15 +39,15 @@ pub fn Tile.style(self) -> tui.Style {
 
 pub const mite = Tile { marks: "}\{", ink: white, paper: rgb(214, 0, 32) }
 pub const nest = Tile { marks: "##", ink: rgb(190, 130, 50), paper: white }
-pub const lost_well = Tile { marks: "()", ink: white, paper: rgb(48, 24, 16) }
+pub const missed_well = Tile { marks: "()", ink: white, paper: rgb(48, 24, 16) }
 pub const reached_well = Tile { marks: "<>", ink: bark, paper: rgb(255, 232, 0) }
 pub const road = Tile { marks: "::", ink: bark, paper: flesh }
-const cut_off_road = Tile { marks: ". ", ink: bark, paper: rgb(204, 176, 144) }
+pub const cut_off_road = Tile { marks: ". ", ink: bark, paper: rgb(204, 176, 144) }
 pub const bruised_skin = Tile { marks: "~ ", ink: bark, paper: bruise }
 
 table mold_color(mold: Mold) -> Color {
-  :blue   => rgb(52, 108, 176)
-  :green  => rgb(52, 128, 84)
+  :blue   => rgb(28, 104, 180)
+  :green  => rgb(28, 128, 84)
   :violet => rgb(124, 72, 156)
   :gray   => rgb(84, 88, 96)
 }
@@ -69,7 +69,7 @@ pub table key_of(mold: Mold) -> Char {
 
 pub fn colony(mold: Mold) -> Tile {
   color = mold_color(mold)
-  Tile { marks: mold_marks(mold), ink: color.toward(white, 0.14), paper: color }
+  Tile { marks: mold_marks(mold), ink: color.toward(white, 0.24), paper: color }
 }
 
 pub fn spore(mold: Mold) -> Tile {
@@ -80,7 +80,7 @@ pub fn tile_at(game: Game, forecast: Forecast, spot: Spot) -> Tile {
   if spot == game.mite { return mite }
   is_reached = forecast.from_nest[spot] is not none
   if game.wells.has(spot) {
-    return if is_reached { reached_well } else { lost_well }
+    return if is_reached { reached_well } else { missed_well }
   }
 
   if spot == game.nest or grid.around(game.nest).has(spot) { return nest }
@@ -100,7 +100,7 @@ fn future_road(ground: Tile, is_reached: Bool) -> Tile {
   if is_reached {
     Tile { ..road, paper: ground.paper.toward(flesh, 0.5) }
   } else {
-    Tile { ..cut_off_road, paper: ground.paper.toward(flesh, 0.2) }
+    Tile { ..cut_off_road, paper: ground.paper.toward(flesh, 0.3) }
   }
 }
 

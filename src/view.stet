@@ -3,8 +3,8 @@ import extra/term_ui as ui
 import extra/tui
 import ./app { App, Autoplay }
 import ./board
-import ./game { Refusal }
 import ./grid { Direction }
+import ./help
 import ./peach { Mold }
 import ./tiles { Tile }
 
@@ -13,6 +13,15 @@ const rows = 24
 
 const bold = tui.Style { bold: true }
 const dim = tui.Style { dim: true }
+
+const key_summary = """
+  arrows walk  space plant
+  1-4 hold     . wait
+  u undo       enter settle
+  m map        ? rules
+  R restart    N next peach
+  V solution   q quit
+  """
 
 // This runs again after every key or timer, so change the state only inside a handler, such as
 // `if ui.is_pressed(…)` or `if ui.every(…)`.
@@ -27,6 +36,22 @@ pub fn show(edit app: App) {
     } else {
       ui.column(padding: ((width - columns) / 2, (height - rows) / 2), () => screen(app))
     }
+  })
+
+  if app.shows_rules { rules_dialog(edit app) }
+}
+
+fn rules_dialog(edit app: App) {
+  ui.dialog("rules", "Mite on a Peach", width: :fixed(64), () => {
+    ui.column(gap: 1, padding: (1, 0), () => {
+      ui.text(help.rules)
+      ui.label("Any key closes this.", style: dim)
+    })
+  })
+
+  ui.intercept_keys(event => {
+    app.shows_rules = false
+    event is not :key(_, :ctrl)
   })
 }
 
@@ -71,6 +96,7 @@ fn handle_keys(edit app: App) {
   if ui.is_pressed(:char('V')) { app.show_solution() }
   if ui.is_pressed(:char('R')) { app.restart() }
   if ui.is_pressed(:char('N')) { app.next_peach() }
+  if ui.is_pressed(:char('?')) { app.shows_rules = true }
   if ui.is_pressed(:char('m')) { app.toggle_map() }
   if ui.is_pressed(:char('q')) { ui.quit() }
 }
@@ -81,7 +107,7 @@ fn screen(app: App) {
     ui.column(width: :fill, () => sidebar(app))
   })
 
-  ui.label(" {advice(app)}", style: bold)
+  ui.label(" {help.advice(app)}", style: bold)
 }
 
 fn sidebar(app: App) {
@@ -93,10 +119,9 @@ fn sidebar(app: App) {
   ui.label("")
   pouch(app)
   ui.spacer()
-  ui.text(
-    "arrows walk   . wait\n1-4 hold   space plant\nu undo   R restart\nenter settle   V solve\nm map   N next   q quit",
-    style: dim,
-  )
+  legend()
+  ui.label("")
+  ui.text(key_summary, style: dim)
 }
 
 fn pouch(app: App) {
@@ -120,6 +145,22 @@ fn pouch(app: App) {
   if app.game.pouch.is_empty() { ui.label("empty", style: dim) }
 }
 
+fn legend() {
+  pairs = [
+    ((tiles.mite, "mite"), (tiles.nest, "nest")),
+    ((tiles.reached_well, "well"), (tiles.missed_well, "missed well")),
+    ((tiles.road, "road"), (tiles.cut_off_road, "cut off")),
+    ((tiles.colony(:blue), "mold"), (tiles.bruised_skin, "bruise")),
+  ]
+
+  for (left, right) in pairs {
+    ui.row(() => {
+      ui.column(width: :fixed(10), () => beside(left.0, left.1))
+      beside(right.0, right.1)
+    })
+  }
+}
+
 fn beside(tile: Tile, text: Str, style: tui.Style = tui.Style {}) {
   runs = [
     tui.Run { text: tile.marks, style: tile.style() },
@@ -127,40 +168,4 @@ fn beside(tile: Tile, text: Str, style: tui.Style = tui.Style {}) {
     tui.Run { text, style },
   ]
   ui.styled_text(runs, wraps: false)
-}
-
-fn advice(app: App) -> Text {
-  game = app.game
-  if game.is_over() {
-    "The peach has settled. Her roads reach {game.score()} of {game.wells.size} wells."
-  } else if app.autoplay is some(autoplay) {
-    doing = if autoplay is :solving {
-      "Here's one way to reach every well."
-    } else {
-      "The peach is settling."
-    }
-
-    "{doing} Any key stops."
-  } else if app.refusal is some(reason) {
-    explanation(reason)
-  } else if app.in_hand is some(mold) {
-    if game.refusal(:plant(mold)) is some(reason) {
-      explanation(reason)
-    } else {
-      "Space plants the {mold.name} spore. The dots are the roads that it would leave."
-    }
-  } else if not game.pouch.is_empty() {
-    "Press a spore's number to hold it."
-  } else {
-    "Walk onto a spore, such as *1, to pick it up."
-  }
-}
-
-table explanation(reason: Refusal) -> Str {
-  :settled                    => "The peach has settled."
-  :blocked                    => "She can't walk on mold."
-  :no_spore                   => "Pick up a spore and hold it first."
-  :unplantable(:on_mold)      => "There's mold here already."
-  :unplantable(:on_road)      => "Nothing grows on a road, a well or the nest."
-  :unplantable(:beside_rival) => "That's too close to a rival mold."
 }

@@ -2,6 +2,7 @@
 // nest.
 import ./grid { spot_at }
 import ./orchard
+import ./game
 
 // Types the keys, and returns the text on the screen.
 fn press(edit app: App, keys: Str, size: (Int, Int) = (80, 24)) -> Text {
@@ -93,7 +94,7 @@ test "the round peach turns under the mite, and m lays it flat" {
 
 test "a settled peach shows every well" {
   var app = App.new(1)
-  expect press(edit app, ".".repeat(300)).count("()") == 7
+  expect board_of(press(edit app, ".".repeat(300))).sum(line => line.count("()")) == 7
 }
 
 test "u and Backspace undo, R restarts, and N deals the next peach" {
@@ -139,4 +140,25 @@ test "q quits even while the peach is settling" {
   session.send_keys("\rq")
   _ = session.render((edit provider) => with ui.View = edit provider { show(edit app) })
   expect session.has_quit()
+}
+
+test "? shows the rules, and the key that closes them does nothing else" {
+  var app = App.new(1)
+  text = press(edit app, "?")
+  expect text.contains("Molds are taking over") and text.contains("Any key closes this")
+  expect not press(edit app, "d").contains("Molds are taking over") and app.game.turn == 0
+}
+
+test "the advice says when she has won, and when she's stuck" {
+  var app = App.new(1)
+  expect press(edit app, keys_of(orchard.pick(1).solution)).contains("will reach every well")
+  expect press(edit app, "Rsssss " + ".".repeat(45) + "s").contains("Mold has closed in on her")
+}
+
+test "any keys can be typed in a window of any size" (choices: List<u8>, width: u8, height: u8) {
+  keys = "wasdwasdwasd1234 .um?\rRV"
+  var app = App.new(1), typed = ""
+  for choice in choices.first_items(40) { typed.push(keys[choice % keys.size]) }
+  _ = press(edit app, typed, size: (width, height))
+  expect press(edit app, "xR").contains("No. 1, turn 0")
 }

@@ -1,0 +1,65 @@
+// The words that teach the game: its rules, and the line of advice below the peach.
+import ./app { App }
+import ./game { Game, Refusal }
+import ./grid { Direction }
+
+pub const rules = """
+  Molds are taking over this peach, and the mite can't cross them. But rival molds never touch, and the bare strip between them is a road.
+
+  Pick up spores and plant them, so that the roads will join her nest to the juice wells. Colonies of one mold merge, and leave no road.
+
+  The molds grow with each step, and twice as fast on a bruise. The dots show where the roads will be. While she holds a spore, they show what planting it here would do.
+
+  Once nothing can grow, you score each well that can be reached from the nest. There's always a way to reach them all.
+  """
+
+pub fn advice(app: App) -> Text {
+  game = app.game
+  if game.is_over() { return verdict(game) }
+  if app.autoplay == :solving { return "Here's one way to reach every well. Any key stops." }
+  if app.autoplay == :settling { return "The peach is settling. Any key stops." }
+  if app.refusal is some(reason) and not is_stuck(game) { return explanation(reason) }
+  if app.outlook.as_planted.score == game.wells.size {
+    return "The roads will reach every well! Enter lets the peach settle."
+  }
+
+  if is_stuck(game) {
+    return "Mold has closed in on her. Enter lets the peach settle, and u undoes."
+  }
+
+  if app.in_hand is some(mold) {
+    if game.refusal(:plant(mold)) is some(reason) { return explanation(reason) }
+    return "Space plants the {mold.name} spore. The dots are the roads that it would leave."
+  }
+
+  if not game.pouch.is_empty() { return "Press a spore's number to hold it." }
+  if game.spores.is_empty() {
+    return "There are no spores left. Enter lets the peach settle."
+  }
+
+  "Walk onto a spore, such as *1, to pick it up. Press ? for the rules."
+}
+
+fn is_stuck(game: Game) -> Bool {
+  Direction.all.all(direction => game.refusal(:walk(direction)) == :blocked)
+}
+
+fn verdict(game: Game) -> Text {
+  score = game.score()
+  next = if score == game.wells.size {
+    "A feast! N picks a new peach."
+  } else {
+    "R tries again, and V shows a way."
+  }
+
+  "Settled. Her roads reach {score} of {game.wells.size} wells. {next}"
+}
+
+table explanation(reason: Refusal) -> Str {
+  :settled                    => "The peach has settled."
+  :blocked                    => "She can't walk on mold."
+  :no_spore                   => "Pick up a spore and hold it first."
+  :unplantable(:on_mold)      => "There's mold here already."
+  :unplantable(:on_road)      => "Nothing grows on a road, a well or the nest."
+  :unplantable(:beside_rival) => "That's too close to a rival mold."
+}
