@@ -1,7 +1,6 @@
 // The peach's skin, and how molds grow over it.
 part proofs/peach
 
-import arrays
 import ./grid { Spot, area, around, touches }
 
 pub type Mold = blue | green | violet | gray
@@ -28,10 +27,10 @@ pub type Peach { pub readonly cells: Cells, pub readonly bruised: [Bool; area] }
 pub fn Peach.new(bruises: [Spot], roads: [Spot]) -> Peach {
   claim every spot in roads { result.cells[spot] == :road }
 
-  Peach {
-    cells: arrays.filled_by(spot => if roads.has(spot) { :road } else { :skin(0) }),
-    bruised: arrays.filled_by(spot => bruises.has(spot)),
-  }
+  var cells: Cells = [:skin(0); area], bruised = [false; area]
+  for spot in roads { cells[spot] = :road }
+  for spot in bruises { bruised[spot] = true }
+  Peach { cells, bruised }
 }
 
 pub fn Peach.is_bare(self, spot: Spot) -> Bool { @cells[spot] is not :mold(_) }
@@ -102,7 +101,7 @@ pub fn Peach.grow(edit self) {
   }
 
   proposed = @proposals()
-  @cells = arrays.filled_by(spot => outcome(@cells[spot], proposed, spot))
+  @cells = outcomes(@cells, proposed)
 }
 
 pub spec fn touches_mold(cells: Cells, spot: Spot, mold: Mold) -> Bool {
@@ -110,7 +109,11 @@ pub spec fn touches_mold(cells: Cells, spot: Spot, mold: Mold) -> Bool {
 }
 
 fn Peach.proposals(self) -> Cells {
-  arrays.filled_by(spot => proposal(@cells, spot, @bruised[spot]))
+  claim every spot: Spot { result[spot] == proposal(@cells, spot, @bruised[spot]) }
+
+  var proposed = @cells
+  for spot in 0..area { proposed[spot] = proposal(@cells, spot, @bruised[spot]) }
+  proposed
 }
 
 // Returns what a cell would become this turn if no other cell changed.
@@ -149,6 +152,14 @@ fn pressure(cells: Cells, spot: Spot) -> Int {
   }
 
   total
+}
+
+fn outcomes(before: Cells, proposed: Cells) -> Cells {
+  claim every spot: Spot { result[spot] == outcome(before[spot], proposed, spot) }
+
+  var after = proposed
+  for spot in 0..area { after[spot] = outcome(before[spot], proposed, spot) }
+  after
 }
 
 // Rivals that propose to take neighboring cells would touch, so neither gets its cell.

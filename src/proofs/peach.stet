@@ -1,25 +1,5 @@
-// Lemmas about growth: that it ends, and that it's fair.
+// Lemmas about growth: that it stops for good, and that it's fair.
 part of peach
-
-// Adds up the life that's left in the first `count` cells.
-spec fn total_life(cells: Cells, count: Int) -> Int {
-  claim result >= 0
-
-  if 0 < count <= area { total_life(cells, count - 1) + life_left(cells[count - 1]) } else { 0 }
-}
-
-proof fn total_life_falls(before: Cells, after: Cells, count: Int) {
-  require 0 <= count <= area
-  require every spot: Spot { life_left(after[spot]) <= life_left(before[spot]) }
-  claim total_life(after, count) <= total_life(before, count)
-  claim every spot in 0..count {
-    if life_left(after[spot]) < life_left(before[spot]) {
-      total_life(after, count) < total_life(before, count)
-    }
-  }
-
-  if count > 0 { total_life_falls(before, after, count - 1) }
-}
 
 fn Peach.grown(self) -> Peach {
   var peach = copy self
