@@ -8,6 +8,7 @@ pub data Forecast { peach: Peach, from_nest: Distances, score: Size }
 
 pub fn Forecast.of(game: Game) -> Forecast {
   claim result.peach.is_settled()
+  claim if game.is_over() { result.peach == game.peach }
   claim result.score == game.wells.count(well => is_reachable(result.peach, game.nest, well))
 
   peach = game.peach.settled()

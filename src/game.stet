@@ -71,6 +71,11 @@ pub fn Game.act(edit self, action: Action) {
   claim @mite == old @mite
     or (shares_side(old @mite, @mite) and (old @peach).cells[@mite] is not :mold(_))
 
+  claim @nest == old @nest and @wells == old @wells
+
+  // Every step or wait grows the molds once.
+  claim if succeeds and action is not :plant(_) { @peach == (old @peach).grown() }
+
   // A road never closes.
   claim every spot: Spot {
     if (old @peach).cells[spot] == :road { @peach.cells[spot] == :road }

@@ -87,6 +87,17 @@ pub fn Peach.grow(edit self) {
     }
   }
 
+  // Skin that a mold claims becomes a road if a rival claims a cell beside it.
+  claim every spot: Spot, near: Spot {
+    if touches(spot, near)
+        and (old @cells)[spot] is :skin(_)
+        and (old self).proposals()[spot] is :mold(one)
+        and (old self).proposals()[near] is :mold(other)
+        and one != other {
+      @cells[spot] == :road
+    }
+  }
+
   // A mold only spreads to cells that it already touched.
   claim every spot: Spot {
     if (old @cells)[spot] is :skin(_) and @cells[spot] is :mold(mold) {
@@ -102,6 +113,13 @@ pub fn Peach.grow(edit self) {
 
   proposed = @proposals()
   @cells = outcomes(@cells, proposed)
+}
+
+// The same as `grow`, in a form that claims can call.
+pub fn Peach.grown(self) -> Peach {
+  var peach = copy self
+  peach.grow()
+  peach
 }
 
 pub spec fn touches_mold(cells: Cells, spot: Spot, mold: Mold) -> Bool {
@@ -193,9 +211,11 @@ fn is_wearing(cells: Cells, spot: Spot) -> Bool {
 pub fn Peach.settled(self) -> Peach {
   claim terminates
   claim result.is_settled()
+  claim if @is_settled() { result == self }
 
   var peach = copy self
   while not peach.is_settled() {
+    invariant if @is_settled() { peach == self }
     decreases peach.cells.sum(cell => life_left(cell))
 
     peach.grow()

@@ -1,12 +1,6 @@
 // Lemmas about growth: that it stops for good, and that it's fair.
 part of peach
 
-fn Peach.grown(self) -> Peach {
-  var peach = copy self
-  peach.grow()
-  peach
-}
-
 pub proof fn a_settled_peach_stays_as_it_is(peach: Peach, spot: Spot) {
   require peach.is_settled()
   claim peach.grown().cells[spot] == peach.cells[spot]
