@@ -36,3 +36,8 @@ test "it says so if there's no terminal" {
   Terminal.attached = false
   expect main() == 1 and Log.lines.any(line => line.contains("can't use the terminal"))
 }
+
+test "a peach's number has to fit in 32 bits" {
+  Env.arguments = [each("-1", "4294967296", "ripe")]
+  expect main() == 2 and Terminal.mode is :normal
+}

@@ -1,6 +1,6 @@
 // Types into the built program, PROGRAM, on a terminal of its own, and checks what it draws.
 //
-// Keep this to starting, a key or two and quitting. Test whole screens with a ui.Session.
+// It plays one short game to its end. Whole screens are tested with a ui.Session.
 import exec
 import net
 import settings
@@ -29,8 +29,10 @@ fn main() {
   terminal = Exec.stream(child, :input) else panic("it has no terminal")
   var screen = tui.Pane.new(80, 24, 0)
   wait_for(terminal, edit screen, "No. 1, turn 0")
-  terminal.add("d".bytes)
-  wait_for(terminal, edit screen, "No. 1, turn 1")
+  terminal.add("sss".bytes)
+  wait_for(terminal, edit screen, "Space plants the green spore")
+  terminal.add(" \r".bytes)
+  wait_for(terminal, edit screen, "Her roads reach 1 of 7 wells")
   terminal.add("q".bytes)
 
   // Read to the end, since it can't end while the terminal's buffer is full.
