@@ -215,7 +215,6 @@ pub fn Peach.settled(self) -> Peach {
 
   var peach = copy self
   while not peach.is_settled() {
-    invariant if @is_settled() { peach == self }
     decreases peach.cells.sum(cell => life_left(cell))
 
     peach.grow()

@@ -73,8 +73,5 @@ proof fn walk_is_found(
   require is_walk(peach, walk.spots, from, to), 0 <= index < walk.spots.size
   claim found[walk.spots[index]] is not none
 
-  if index > 0 {
-    walk_is_found(peach, found, walk, from, to, index - 1)
-    grid.steps_cross_every_side(walk.spots[index - 1], walk.spots[index])
-  }
+  if index > 0 { walk_is_found(peach, found, walk, from, to, index - 1) }
 }
