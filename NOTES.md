@@ -13,3 +13,15 @@
 5. Every peach settles in the end.
 6. My score is exactly the number of wells that can be reached from the nest.
 7. Every peach that I'm dealt can be won in full.
+
+## Other rules
+- The skin is 26 cells by 20. The mite walks, and roads connect, across sides and never across corners. Mold touches and spreads across both.
+- Each turn, bare skin gains 2 wear for each side that mold touches and 1 for each corner, or twice that on a bruise. The mold claims it at 80.
+- A peach has settled when no mold touches any skin that it could take. Skin that roads have sealed off stays bare, and can be walked on.
+- A peach starts with a nest of 3 cells by 3, seven wells, three wild colonies, four bruises and six loose spores. There are four molds.
+- The pouch has no limit. A loose spore is lost when mold covers it.
+- A spore can't be planted on mold, a road, a well or the nest, or where a rival touches. She then keeps it.
+- Planting takes no turn, and nor does a move that's refused.
+- Where the mite ends up doesn't affect the score. If mold closes in on her, she can still wait or undo.
+- One undo takes back a step, a planting, or a whole run of waiting. It doesn't take back `R`, `N` or `V`.
+- Peaches are numbered from 0 to 4,294,967,295, after which `N` goes back to 0. Nothing is saved.
