@@ -210,6 +210,7 @@ fn is_wearing(cells: Cells, spot: Spot) -> Bool {
 // Returns the peach as it will end if nothing more is planted.
 pub fn Peach.settled(self) -> Peach {
   claim terminates
+  claim never panics
   claim result.is_settled()
   claim if @is_settled() { result == self }
 
