@@ -33,6 +33,10 @@ pub fn step(spot: Spot, direction: Direction) -> Spot {
 // The eight cells that touch this one. The first four share a side with it, and the rest a corner.
 pub fn around(spot: Spot) -> [Spot; 8] {
   claim every other: Spot { result.has(other) == touches(spot, other) }
+  claim result[0] == shifted(spot, 0, -1) and result[1] == shifted(spot, 0, 1)
+  claim result[2] == shifted(spot, -1, 0) and result[3] == shifted(spot, 1, 0)
+  claim result[4] == shifted(spot, -1, -1) and result[5] == shifted(spot, 1, 1)
+  claim result[6] == shifted(spot, 1, -1) and result[7] == shifted(spot, -1, 1)
 
   // Forecasts spend most of their time here, so this avoids the divisions in `shifted`.
   column = column_of(spot)

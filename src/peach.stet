@@ -1,7 +1,7 @@
 // The peach's skin, and how molds grow over it.
 part proofs/peach
 
-import ./grid { Spot, area, around, touches }
+import ./grid { Spot, area, around, shifted, touches }
 
 pub type Mold = blue | green | violet | gray
 
@@ -26,6 +26,8 @@ pub type Peach { pub readonly cells: Cells, pub readonly bruised: [Bool; area] }
 // Returns a peach with no mold on it. Mold will never enter the spots in `roads`.
 pub fn Peach.new(bruises: [Spot], roads: [Spot]) -> Peach {
   claim every spot in roads { result.cells[spot] == :road }
+  claim every spot: Spot { roads.has(spot) or result.cells[spot] == :skin(0) }
+  claim every spot: Spot { result.bruised[spot] == bruises.has(spot) }
 
   var cells: Cells = [:skin(0); area], bruised = [false; area]
   for spot in roads { cells[spot] = :road }
@@ -47,6 +49,12 @@ pub fn Peach.refusal(self, spot: Spot, mold: Mold) -> Unplantable? {
   }
 }
 
+// A spore takes on any skin that no rival touches.
+pub spec fn is_plantable(peach: Peach, spot: Spot, mold: Mold) -> Bool {
+  peach.cells[spot] is :skin(_)
+    and every other: Mold { other == mold or not touches_mold(peach.cells, spot, other) }
+}
+
 fn touches_rival(cells: Cells, spot: Spot, mold: Mold) -> Bool {
   claim result == any near: Spot {
     touches(spot, near) and cells[near] is :mold(other) and other != mold
@@ -57,6 +65,8 @@ fn touches_rival(cells: Cells, spot: Spot, mold: Mold) -> Bool {
 
 pub fn Peach.plant(edit self, spot: Spot, mold: Mold) {
   claim fails == ((old self).refusal(spot, mold) is not none)
+  claim succeeds == is_plantable(old self, spot, mold)
+  claim @bruised == old @bruised
   claim if succeeds {
     (old @cells)[spot] is :skin(_) and @cells[spot] == :mold(mold)
   }
@@ -87,16 +97,29 @@ pub fn Peach.grow(edit self) {
     }
   }
 
-  // Skin that a mold claims becomes a road if a rival claims a cell beside it.
-  claim every spot: Spot, near: Spot {
-    if touches(spot, near)
-        and (old @cells)[spot] is :skin(_)
-        and (old self).proposals()[spot] is :mold(one)
-        and (old self).proposals()[near] is :mold(other)
-        and one != other {
-      @cells[spot] == :road
+  // So does skin that a mold claims while a rival claims a cell beside it, and no other skin does.
+  claim every spot: Spot {
+    if (old @cells)[spot] is :skin(_) {
+      (@cells[spot] == :road) == (touches_two_molds(old @cells, spot) or is_tied(old self, spot))
     }
   }
+
+  // A mold gets just the cells that it claims without a tie.
+  claim every spot: Spot, mold: Mold {
+    if (old @cells)[spot] is :skin(_) {
+      (@cells[spot] == :mold(mold))
+        == (claims(old self, spot, mold) and not is_tied(old self, spot))
+    }
+  }
+
+  // All other skin keeps its wear, and gains this turn's.
+  claim every spot: Spot {
+    if (old @cells)[spot] is :skin(before) and @cells[spot] is :skin(after) {
+      after == before + wear_gained(old self, spot)
+    }
+  }
+
+  claim @bruised == old @bruised
 
   // A mold only spreads to cells that it already touched.
   claim every spot: Spot {
@@ -112,6 +135,14 @@ pub fn Peach.grow(edit self) {
   }
 
   proposed = @proposals()
+  prove every spot: Spot { is_proposed_by_the_rules(self, spot, proposed[spot]) } by {
+    a_proposal_follows_the_rules(self, spot)
+  }
+
+  prove every spot: Spot { is_next(self, spot, outcome(@cells[spot], proposed, spot)) } by {
+    an_outcome_follows_the_rules(self, proposed, spot)
+  }
+
   @cells = outcomes(@cells, proposed)
 }
 
@@ -124,6 +155,45 @@ pub fn Peach.grown(self) -> Peach {
 
 pub spec fn touches_mold(cells: Cells, spot: Spot, mold: Mold) -> Bool {
   any near: Spot { touches(spot, near) and cells[near] == :mold(mold) }
+}
+
+spec fn touches_two_molds(cells: Cells, spot: Spot) -> Bool {
+  any one: Mold, other: Mold {
+    one != other and touches_mold(cells, spot, one) and touches_mold(cells, spot, other)
+  }
+}
+
+// The numbers in this rule and the next are the ones in NOTES.md. They're written out, and so are
+// the neighbors, so that a slip in `toughness` or in the order of `around` can't change them too.
+spec fn wear_gained(peach: Peach, spot: Spot) -> Int {
+  opaque
+  sides = mold_at(peach.cells, shifted(spot, 0, -1))
+    + mold_at(peach.cells, shifted(spot, 0, 1))
+    + mold_at(peach.cells, shifted(spot, -1, 0))
+    + mold_at(peach.cells, shifted(spot, 1, 0))
+  corners = mold_at(peach.cells, shifted(spot, -1, -1))
+    + mold_at(peach.cells, shifted(spot, 1, 1))
+    + mold_at(peach.cells, shifted(spot, 1, -1))
+    + mold_at(peach.cells, shifted(spot, -1, 1))
+  if peach.bruised[spot] { 4 * sides + 2 * corners } else { 2 * sides + corners }
+}
+
+// A mold claims the skin that wears through this turn, if no other mold touches it.
+spec fn claims(peach: Peach, spot: Spot, mold: Mold) -> Bool {
+  peach.cells[spot] is :skin(wear)
+    and wear + wear_gained(peach, spot) >= 80
+    and touches_mold(peach.cells, spot, mold)
+    and not touches_two_molds(peach.cells, spot)
+}
+
+spec fn is_tied(peach: Peach, spot: Spot) -> Bool {
+  any near: Spot, one: Mold, other: Mold {
+    touches(spot, near) and one != other and claims(peach, spot, one) and claims(peach, near, other)
+  }
+}
+
+spec fn mold_at(cells: Cells, spot: Spot) -> Int {
+  if cells[spot] is :mold(_) { 1 } else { 0 }
 }
 
 fn Peach.proposals(self) -> Cells {

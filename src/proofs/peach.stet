@@ -1,5 +1,38 @@
-// Lemmas about growth: that it stops for good, and that it's fair.
+// Lemmas about growth: that it follows the rules, that it stops for good, and that it's fair.
 part of peach
+
+spec fn is_proposed_by_the_rules(peach: Peach, spot: Spot, cell: Cell) -> Bool {
+  :skin(before) = peach.cells[spot] else return cell == peach.cells[spot]
+  (cell == :road) == touches_two_molds(peach.cells, spot)
+    and (every mold: Mold { (cell == :mold(mold)) == claims(peach, spot, mold) })
+    and (if cell is :skin(after) { after == before + wear_gained(peach, spot) } else { true })
+}
+
+spec fn is_next(peach: Peach, spot: Spot, cell: Cell) -> Bool {
+  :skin(before) = peach.cells[spot] else return cell == peach.cells[spot]
+  (cell == :road) == (touches_two_molds(peach.cells, spot) or is_tied(peach, spot))
+    and (every mold: Mold {
+      (cell == :mold(mold)) == (claims(peach, spot, mold) and not is_tied(peach, spot))
+    })
+    and (if cell is :skin(after) { after == before + wear_gained(peach, spot) } else { true })
+}
+
+proof fn pressure_is_wear(peach: Peach, spot: Spot) {
+  claim wear_gained(peach, spot)
+    == pressure(peach.cells, spot) * if peach.bruised[spot] { 2 } else { 1 }
+}
+
+proof fn a_proposal_follows_the_rules(peach: Peach, spot: Spot) {
+  claim is_proposed_by_the_rules(peach, spot, proposal(peach.cells, spot, peach.bruised[spot]))
+
+  pressure_is_wear(peach, spot)
+  prove if mold_beside(peach.cells, spot) is none { pressure(peach.cells, spot) == 0 }
+}
+
+proof fn an_outcome_follows_the_rules(peach: Peach, proposed: Cells, spot: Spot) {
+  require every each: Spot { is_proposed_by_the_rules(peach, each, proposed[each]) }
+  claim is_next(peach, spot, outcome(peach.cells[spot], proposed, spot))
+}
 
 pub proof fn a_settled_peach_stays_as_it_is(peach: Peach, spot: Spot) {
   require peach.is_settled()
