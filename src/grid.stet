@@ -80,6 +80,48 @@ pub proof fn steps_cross_every_side(a: Spot, b: Spot) {
     == (b == step(a, :up) or b == step(a, :down) or b == step(a, :left) or b == step(a, :right))
 }
 
+// A way to lay the skin over itself: mirrored in either direction or both, and then slid along
+// until its first cell is at `origin`.
+pub data Placement { origin: Spot, mirrors_columns: Bool, mirrors_rows: Bool }
+
+pub spec fn placed(spot: Spot, how: Placement) -> Spot {
+  opaque
+  shifted(
+    how.origin,
+    mirrored_if(how.mirrors_columns, column_of(spot)),
+    mirrored_if(how.mirrors_rows, row_of(spot)),
+  )
+}
+
+// Returns the spot that `placed` takes to this one.
+pub spec fn unplaced(spot: Spot, how: Placement) -> Spot {
+  opaque
+
+  claim placed(result, how) == spot
+
+  spot_at(
+    mirrored_if(how.mirrors_columns, column_of(spot) - column_of(how.origin)),
+    mirrored_if(how.mirrors_rows, row_of(spot) - row_of(how.origin)),
+  )
+}
+
+pub spec fn mirrored_if(is_mirrored: Bool, offset: Int) -> Int {
+  if is_mirrored { -offset } else { offset }
+}
+
+pub proof fn placing_keeps_touching(a: Spot, b: Spot, how: Placement) {
+  claim touches(placed(a, how), placed(b, how)) == touches(a, b)
+}
+
+pub proof fn placing_keeps_neighbors(spot: Spot, east: Int, south: Int, how: Placement) {
+  require -1 <= east <= 1, -1 <= south <= 1
+  claim placed(shifted(spot, east, south), how) == shifted(
+    placed(spot, how),
+    mirrored_if(how.mirrors_columns, east),
+    mirrored_if(how.mirrors_rows, south),
+  )
+}
+
 expect step(spot_at(0, 0), :left) == spot_at(25, 0)
 expect step(spot_at(25, 7), :right) == spot_at(0, 7)
 expect step(spot_at(3, 0), :up) == spot_at(3, 19)

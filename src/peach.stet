@@ -1,7 +1,7 @@
 // The peach's skin, and how molds grow over it.
-part proofs/peach
+part proofs/peach, proofs/places
 
-import ./grid { Spot, area, around, shifted, touches }
+import ./grid { Placement, Spot, area, around, placed, shifted, touches }
 
 pub type Mold = blue | green | violet | gray
 
