@@ -1,6 +1,6 @@
 // One game: the mite, her spores, and the score.
 import ./grid { Direction, Spot, around, shares_side, step }
-import ./peach { Mold, Peach }
+import ./peach { Mold, Peach, ending }
 import ./routes { distances, is_reachable }
 
 pub data Spore { spot: Spot, mold: Mold }
@@ -75,6 +75,9 @@ pub fn Game.act(edit self, action: Action) {
 
   // Every step or wait grows the molds once.
   claim if succeeds and action is not :plant(_) { @peach == (old @peach).grown() }
+
+  // Only planting changes how the peach will end.
+  claim if action is not :plant(_) { ending(@peach) == ending(old @peach) }
 
   // A road never closes.
   claim every spot: Spot {

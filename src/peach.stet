@@ -282,16 +282,25 @@ pub fn Peach.settled(self) -> Peach {
   claim terminates
   claim never panics
   claim result.is_settled()
+  claim result == ending(self)
   claim if @is_settled() { result == self }
 
   var peach = copy self
   while not peach.is_settled() {
+    invariant ending(peach) == ending(self)
     decreases peach.cells.sum(cell => life_left(cell))
 
     peach.grow()
   }
 
   peach
+}
+
+// The peach that waiting really ends in: the first that's settled, going one turn at a time.
+pub spec fn ending(peach: Peach) -> Peach {
+  decreases peach.cells.sum(cell => life_left(cell))
+
+  if peach.is_settled() { peach } else { ending(peach.grown()) }
 }
 
 spec fn life_left(cell: Cell) -> Int {
