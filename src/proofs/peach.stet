@@ -54,6 +54,32 @@ pub proof fn no_mold_is_favored(peach: Peach, traded: Peach, one: Mold, other: M
   outcomes_trade(before, after, one, other, spot, peach.cells[spot])
 }
 
+// The same holds for a whole run of waiting.
+pub proof fn no_mold_is_favored_in_the_end(peach: Peach, traded: Peach, one: Mold, other: Mold) {
+  require traded.bruised == peach.bruised
+  require every each: Spot { traded.cells[each] == trade(peach.cells[each], one, other) }
+  decreases peach.cells.sum(cell => life_left(cell))
+  claim every spot: Spot {
+    ending(traded).cells[spot] == trade(ending(peach).cells[spot], one, other)
+  }
+
+  prove every spot: Spot {
+    is_wearing(traded.cells, spot) == is_wearing(peach.cells, spot)
+  }
+
+  prove traded.is_settled() == peach.is_settled()
+
+  if not peach.is_settled() {
+    prove every spot: Spot {
+      traded.grown().cells[spot] == trade(peach.grown().cells[spot], one, other)
+    } by {
+      no_mold_is_favored(peach, traded, one, other, spot)
+    }
+
+    no_mold_is_favored_in_the_end(peach.grown(), traded.grown(), one, other)
+  }
+}
+
 proof fn outcomes_trade(
   proposed: Cells,
   traded: Cells,

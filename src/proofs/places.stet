@@ -103,3 +103,31 @@ proof fn ties_move(peach: Peach, moved: Peach, how: Placement, spot: Spot) {
     claims_move(peach, moved, how, grid.unplaced(near, how))
   }
 }
+
+// The same holds for a whole run of waiting.
+pub proof fn no_place_is_favored_in_the_end(peach: Peach, moved: Peach, how: Placement) {
+  require is_placed(peach, moved, how)
+  decreases peach.cells.sum(cell => life_left(cell))
+  claim is_placed(ending(peach), ending(moved), how)
+
+  settling_moves(peach, moved, how)
+  if not peach.is_settled() {
+    no_place_is_favored(peach, moved, how)
+    no_place_is_favored_in_the_end(peach.grown(), moved.grown(), how)
+  }
+}
+
+proof fn settling_moves(peach: Peach, moved: Peach, how: Placement) {
+  require is_placed(peach, moved, how)
+  claim moved.is_settled() == peach.is_settled()
+
+  prove every spot: Spot {
+    is_wearing(moved.cells, placed(spot, how)) == is_wearing(peach.cells, spot)
+  } by {
+    touching_moves(peach, moved, how, spot)
+  }
+
+  prove every spot: Spot {
+    is_wearing(moved.cells, spot) == is_wearing(peach.cells, grid.unplaced(spot, how))
+  }
+}
