@@ -1,6 +1,6 @@
 // One game: the mite, her spores, and the score.
-import ./grid { Direction, Spot, around, shares_side, step }
-import ./peach { Mold, Peach, ending }
+import ./grid { Direction, Spot, around, is_step, shares_side, step }
+import ./peach { Mold, Peach, ending, is_plantable, is_planted }
 import ./routes { distances, is_reachable }
 
 pub data Spore { spot: Spot, mold: Mold }
@@ -65,7 +65,15 @@ pub fn Game.refusal(self, action: Action) -> Refusal? {
 // Walking and waiting take a turn, in which the molds grow. Planting takes no time.
 pub fn Game.act(edit self, action: Action) {
   claim fails == ((old self).refusal(action) is not none)
+  claim succeeds == is_allowed(old self, action)
   claim if fails { identical(self, old self) }
+
+  // A walk goes the way that was asked, and nothing else moves her.
+  claim if succeeds and action is :walk(direction) {
+    is_step(old @mite, direction, @mite)
+  } else {
+    @mite == old @mite
+  }
 
   // She moves one cell at a time, and never onto mold.
   claim @mite == old @mite
@@ -75,6 +83,12 @@ pub fn Game.act(edit self, action: Action) {
 
   // Every step or wait grows the molds once.
   claim if succeeds and action is not :plant(_) { @peach == (old @peach).grown() }
+  claim if succeeds and action is not :plant(_) { @turn == old @turn + 1 }
+
+  // Planting puts mold on the cell that she stands on, and on no other. It takes no turn.
+  claim if succeeds and action is :plant(mold) {
+    is_planted(old @peach, @mite, mold, @peach) and @turn == old @turn
+  }
 
   // Only planting changes how the peach will end.
   claim if action is not :plant(_) { ending(@peach) == ending(old @peach) }
@@ -96,6 +110,16 @@ pub fn Game.act(edit self, action: Action) {
       @peach.plant(@mite, mold) catch _ { panic("`refusal` has checked the spot") }
       _ = @pouch.remove(@pouch.find(mold) else panic("`refusal` has checked the pouch"))
     }
+  }
+}
+
+// Until the peach has settled, she can always wait, step onto a bare cell, or plant a spore from
+// her pouch where it will take.
+pub spec fn is_allowed(game: Game, action: Action) -> Bool {
+  not game.peach.is_settled() and match action {
+    :walk(direction) => game.peach.cells[step(game.mite, direction)] is not :mold(_)
+    :wait => true
+    :plant(mold) => game.pouch.has(mold) and is_plantable(game.peach, game.mite, mold)
   }
 }
 

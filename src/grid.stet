@@ -27,6 +27,8 @@ pub fn shifted(spot: Spot, east: Int, south: Int) -> Spot {
 }
 
 pub fn step(spot: Spot, direction: Direction) -> Spot {
+  claim is_step(spot, direction, result)
+
   shifted(spot, direction.east, direction.south)
 }
 
@@ -73,6 +75,17 @@ pub spec fn touches(a: Spot, b: Spot) -> Bool {
 
 pub spec fn shares_side(a: Spot, b: Spot) -> Bool {
   touches(a, b) and (a % width == b % width or a / width == b / width)
+}
+
+// Says whether `to` is the next cell in this direction. It doesn't use the offsets in Direction's
+// table, so that it can check them.
+pub spec fn is_step(from: Spot, direction: Direction, to: Spot) -> Bool {
+  match direction {
+    :up => to % width == from % width and (to / width + 1) % height == from / width
+    :down => to % width == from % width and to / width == (from / width + 1) % height
+    :left => to / width == from / width and (to % width + 1) % width == from % width
+    :right => to / width == from / width and to % width == (from % width + 1) % width
+  }
 }
 
 pub proof fn steps_cross_every_side(a: Spot, b: Spot) {

@@ -55,6 +55,13 @@ pub spec fn is_plantable(peach: Peach, spot: Spot, mold: Mold) -> Bool {
     and every other: Mold { other == mold or not touches_mold(peach.cells, spot, other) }
 }
 
+// Says whether `after` is `before` with this one cell of mold added.
+pub spec fn is_planted(before: Peach, spot: Spot, mold: Mold, after: Peach) -> Bool {
+  after.bruised == before.bruised
+    and after.cells[spot] == :mold(mold)
+    and every other: Spot { other == spot or after.cells[other] == before.cells[other] }
+}
+
 fn touches_rival(cells: Cells, spot: Spot, mold: Mold) -> Bool {
   claim result == any near: Spot {
     touches(spot, near) and cells[near] is :mold(other) and other != mold
