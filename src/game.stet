@@ -34,6 +34,26 @@ pub type Game {
 
 // Fails if one of the layout's colonies can't be planted.
 pub fn Game.new(layout: Layout) -> Game {
+  claim if succeeds {
+    result.nest == layout.nest
+      and result.mite == layout.nest
+      and result.wells == layout.wells
+      and result.spores == layout.spores
+      and result.pouch.is_empty()
+      and result.turn == 0
+  }
+
+  // The colonies are all there, and there's no other mold.
+  claim if succeeds {
+    every spot: Spot, mold: Mold {
+      (result.peach.cells[spot] == :mold(mold)) == layout.colonies.has(Spore { spot, mold })
+    }
+  }
+
+  claim if succeeds {
+    every spot: Spot { result.peach.bruised[spot] == layout.bruises.has(spot) }
+  }
+
   var roads = copy layout.wells
   roads.push(layout.nest)
   roads.extend(around(layout.nest))
@@ -90,6 +110,25 @@ pub fn Game.act(edit self, action: Action) {
     is_planted(old @peach, @mite, mold, @peach) and @turn == old @turn
   }
 
+  // A spore leaves the pouch only by being planted.
+  claim if succeeds and action is :plant(planted) {
+    @spores == old @spores and every mold: Mold {
+      @pouch.count_of(mold) == (old @pouch).count_of(mold) - Int(mold == planted)
+    }
+  }
+
+  // Walking onto a spore moves it to the pouch, with its mold. Loose spores that mold covers are
+  // lost, and the rest stay as they lie.
+  claim if succeeds and action is not :plant(_) {
+    if action is :walk(_)
+        and (old @spores).find_where(spore => spore.spot == @mite) is some(found) {
+      @pouch == old @pouch + [(old @spores)[found].mold]
+        and @spores == uncovered((old @spores).without(found), @peach)
+    } else {
+      @pouch == old @pouch and @spores == uncovered(old @spores, @peach)
+    }
+  }
+
   // Only planting changes how the peach will end.
   claim if action is not :plant(_) { ending(@peach) == ending(old @peach) }
 
@@ -121,6 +160,10 @@ pub spec fn is_allowed(game: Game, action: Action) -> Bool {
     :wait => true
     :plant(mold) => game.pouch.has(mold) and is_plantable(game.peach, game.mite, mold)
   }
+}
+
+spec fn uncovered(spores: [Spore], peach: Peach) -> [Spore] {
+  spores.filter(spore => peach.cells[spore.spot] is not :mold(_))
 }
 
 fn Game.pick_up(edit self) {

@@ -74,3 +74,61 @@ test "a lone mold leaves no roads" {
   game.wait_out()
   expect game.score() == 0
 }
+
+// Where the model thinks a spore is.
+type Place = loose | carried | planted | lost
+
+// Spores of all four molds lie all around the nest, so that most walks find several. The colonies
+// are close by, and the bruises let them cover some within a short game.
+const strewn = Layout {
+  nest: spot_at(5, 5),
+  bruises: List.filled_by(grid.area, index => Spot(index)),
+  colonies: [spore(8, 5, :blue), spore(2, 4, :gray)],
+  spores: List
+    .filled_by(25, i => spore(3 + i % 5, 3 + i / 5, Mold.all[i % 4]))
+    .filter(each => grid.squared_distance(each.spot, spot_at(5, 5)) > 0),
+}
+
+type Actions = List<Action> where it.size <= 100
+
+test "each spore keeps its mold, and leaves the pouch only by being planted" (actions: Actions) {
+  spores = strewn.spores
+  var game = Game.new(strewn), places = List.filled(spores.size, Place.loose)
+  for action in actions {
+    game.act(action) catch _ { continue }
+    if action is :plant(mold) {
+      expect game.peach.cells[game.mite] == :mold(mold)
+      index = spores_in(places, :carried).first_where(i => spores[i].mold == mold)
+        else panic("she planted a spore that she didn't have")
+      places[index] = :planted
+    }
+
+    for index in spores_in(places, :loose) {
+      if spores[index].spot == game.mite {
+        places[index] = :carried
+      } else if game.peach.cells[spores[index].spot] is :mold(_) {
+        places[index] = :lost
+      }
+    }
+
+    expect game.spores == spores_in(places, :loose).map(i => spores[i])
+    for mold in Mold.all {
+      expect game.pouch.count(carried => carried == mold)
+        == spores_in(places, :carried).count(i => spores[i].mold == mold)
+    }
+  }
+}
+
+fn spores_in(places: [Place], place: Place) -> List<Int> {
+  List.filled_by(places.size, index => index).filter(index => places[index] == place)
+}
+
+test "she gets a spore that mold covers on the turn that she reaches it, and can step off" {
+  var game = garden([spore(8, 5, :blue)])
+  for _ in 0..38 { game.act(:wait) }
+  game.walk(:right, 2)
+  expect game.peach.cells[game.mite] == :mold(:blue) and game.pouch == [:green]
+  expect game.act(:plant(:green)) fails :unplantable(:on_mold)
+  game.walk(:left, 1)
+  expect game.mite == spot_at(6, 5) and game.pouch == [:green]
+}
