@@ -1,6 +1,6 @@
 // The state of the interface, and what the player can do to it. It knows nothing about the screen.
 import ./forecast { Forecast }
-import ./game { Action, Game, Refusal }
+import ./game { Action, Game, Refusal, is_allowed, played }
 import ./grid { Direction }
 import ./orchard { Puzzle }
 import ./peach { Mold }
@@ -12,6 +12,11 @@ pub data Outlook {
 }
 
 fn Outlook.of(game: Game) -> Outlook {
+  claim result.as_planted == Forecast.of(game)
+  claim every mold: Mold {
+    result.previews.get(mold) == Forecast.after_planting(game, mold)
+  }
+
   var previews = Map<Mold, Forecast>()
   for mold in Mold.all {
     if Forecast.after_planting(game, mold) is some(preview) { previews[mold] = preview }
@@ -28,7 +33,7 @@ pub type Autoplay =
 pub type App {
   pub readonly number: u32,
   puzzle: Puzzle,
-  history: List<Action> = [],  // replaying these gives `game`
+  history: List<Action> = [],
   pub readonly game: Game,
   pub readonly outlook: Outlook,
   is_peeled: Bool = false,
@@ -37,6 +42,17 @@ pub type App {
   pub readonly in_hand: Mold? = none,     // the spore that she's ready to plant
   pub readonly refusal: Refusal? = none,  // why the last key did nothing
 }
+  // Replaying the history gives the game, which is what lets her undo.
+  claim played(@puzzle.layout, @history) == @game
+
+  // The forecasts are never out of date.
+  claim @outlook.as_planted == Forecast.of(@game)
+  claim every mold: Mold {
+    @outlook.previews.get(mold) == Forecast.after_planting(@game, mold)
+  }
+
+  // She only holds a spore that she has.
+  claim if @in_hand is some(mold) { @game.pouch.has(mold) }
 
 pub fn App.new(number: u32) -> App {
   puzzle = orchard.pick(number)
@@ -46,6 +62,12 @@ pub fn App.new(number: u32) -> App {
 
 // The forecast to draw, which counts the spore in her hand if she can plant it here.
 pub fn App.forecast(self) -> read Forecast {
+  claim if @in_hand is some(mold) and Forecast.after_planting(@game, mold) is some(preview) {
+    result == preview
+  } else {
+    result == Forecast.of(@game)
+  }
+
   if @in_hand is some(mold) and @outlook.previews.get(mold) is some(preview) { return preview }
   @outlook.as_planted
 }
@@ -55,11 +77,25 @@ pub fn App.shows_whole_skin(self) -> Bool { @is_peeled or @game.is_over() }
 
 pub fn App.toggle_map(edit self) { @is_peeled = not @is_peeled }
 
-pub fn App.walk(edit self, direction: Direction) { @act(:walk(direction)) }
+pub fn App.walk(edit self, direction: Direction) {
+  claim has_tried(old self, :walk(direction), self)
 
-pub fn App.wait(edit self) { @act(:wait) }
+  @act(:walk(direction))
+}
+
+pub fn App.wait(edit self) {
+  claim has_tried(old self, :wait, self)
+
+  @act(:wait)
+}
 
 pub fn App.plant(edit self) {
+  claim if old @in_hand is some(mold) {
+    has_tried(old self, :plant(mold), self)
+  } else {
+    @history == old @history and @puzzle == old @puzzle
+  }
+
   if @in_hand is some(mold) { @act(:plant(mold)) } else { @refusal = :no_spore }
 }
 
@@ -99,22 +135,32 @@ pub fn App.tick(edit self) {
 
 // Takes back her last step or planting, or a whole run of waiting.
 pub fn App.undo(edit self) {
-  undone = @history.pop() else return
-  while undone is :wait and @history.last() == :wait { _ = @history.pop() }
-  @replay_history()
+  claim @history.is_prefix_of(old @history) and @puzzle == old @puzzle
+  claim if (old @history).last() is some(last) and last is not :wait {
+    @history.size == (old @history).size - 1
+  } else {
+    @history.last() != :wait and every action in (old @history)[@history.size..] { action == :wait }
+  }
+
+  var history = copy @history
+  undone = history.pop() else return
+  while undone is :wait and history.last() == :wait { _ = history.pop() }
+  @go_back_to(history)
   if undone is :plant(mold) { @in_hand = mold }
 }
 
 pub fn App.restart(edit self) {
-  @history.clear()
-  @replay_history()
+  claim @history.is_empty() and @puzzle == old @puzzle
+
+  @go_back_to([])
 }
 
 pub fn App.next_peach(edit self) {
   self = App { ..App.new(@number +% 1), is_peeled: @is_peeled }
 }
 
-fn App.replay_history(edit self) {
+fn App.go_back_to(edit self, take history: List<Action>) {
+  @history = history
   @game = replayed(@puzzle, @history)
   @outlook = Outlook.of(@game)
   @refusal = none
@@ -123,6 +169,13 @@ fn App.replay_history(edit self) {
 
 fn replayed(puzzle: Puzzle, history: [Action]) -> Game {
   Game.replay(puzzle.layout, history) catch _ { panic("all of this has been played before") }
+}
+
+// The action was played and recorded if the rules allow it. Otherwise the game is as it was.
+spec fn has_tried(before: App, action: Action, after: App) -> Bool {
+  after.puzzle == before.puzzle
+    and after.history
+      == if is_allowed(before.game, action) { before.history + [action] } else { before.history }
 }
 
 fn App.act(edit self, action: Action) {

@@ -64,8 +64,33 @@ pub fn Game.new(layout: Layout) -> Game {
 
 // Fails if the game refuses one of the actions.
 pub fn Game.replay(layout: Layout, actions: [Action]) -> Game {
+  claim if succeeds { played(layout, actions) == result }
+
   var game = Game.new(layout)
-  for action in actions { game.act(action) }
+  for index, action in actions {
+    invariant played(layout, actions[..index]) == game
+
+    game.act(action)
+  }
+
+  game
+}
+
+// The game that these actions lead to, or none if one of them is refused.
+pub spec fn played(layout: Layout, actions: [Action]) -> Game? {
+  last = actions.last() else return started(layout)
+  (try played(layout, actions[..actions.size - 1])).after(last)
+}
+
+// The same as `Game.new`, in a form that `played` can call.
+fn started(layout: Layout) -> Game? {
+  Game.new(layout) catch _ { none }
+}
+
+// Returns the game after this action, or none if it's refused.
+pub fn Game.after(self, action: Action) -> Game? {
+  var game = copy self
+  game.act(action) catch _ { return none }
   game
 }
 
