@@ -1,3 +1,5 @@
+import ./grid { Spot, step }
+
 // On peach 1, a green spore lies three steps below the nest.
 fn holding_green() -> App {
   var app = App.new(1)
@@ -41,23 +43,58 @@ test "the next peach has the next number, and the last is followed by the first"
 
 type Command = walk(Direction) | wait | plant | choose(Mold) | undo | restart
 
-test "whatever she does, the forecast is fresh and no spore comes from nowhere" (
+test "whatever she does, the forecast is fresh and every spore is accounted for" (
   commands: List<Command>,
 ) {
   var app = holding_green()
-  for command in commands.first_items(30) {
-    match command {
-      :walk(direction) => app.walk(direction)
-      :wait => app.wait()
-      :plant => app.plant()
-      :choose(mold) => app.choose(mold)
-      :undo => app.undo()
-      :restart => app.restart()
-    }
+  for command in commands.first_items(30) { obey_and_check(edit app, command) }
+}
 
-    game = app.game
-    expect game == Game.replay(app.puzzle.layout, app.history) and app.outlook == Outlook.of(game)
-    expect game.spores.size + game.pouch.size + app.history.count(done => done is :plant(_)) <= 6
-    if app.in_hand is some(mold) { expect game.pouch.has(mold) }
+type FewCommands = List<Command> where it.size <= 8
+
+// Random steps seldom find a second spore, so this follows the solution for a while first.
+test "every spore is accounted for later in a game too" (moves: u8, commands: FewCommands) {
+  var app = App.new(1)
+  solution = app.puzzle.solution
+  app.go_back_to(copy solution[..moves % (solution.size + 1)])
+  for command in commands { obey_and_check(edit app, command) }
+}
+
+fn obey_and_check(edit app: App, command: Command) {
+  match command {
+    :walk(direction) => app.walk(direction)
+    :wait => app.wait()
+    :plant => app.plant()
+    :choose(mold) => app.choose(mold)
+    :undo => app.undo()
+    :restart => app.restart()
   }
+
+  game = app.game
+  expect game == Game.replay(app.puzzle.layout, app.history) and app.outlook == Outlook.of(game)
+  expect game.spores.size + game.pouch.size + app.history.count(done => done is :plant(_)) <= 6
+  if app.in_hand is some(mold) { expect game.pouch.has(mold) }
+
+  // She can't step onto mold, so she has picked up just the spores that lay on her trail.
+  dealt = app.puzzle.layout.spores
+  visited = trail(game.nest, app.history)
+  expect game.spores
+    == dealt.filter(spore => not visited.has(spore.spot) and game.peach.is_bare(spore.spot))
+  for mold in Mold.all {
+    picked = dealt.count(spore => spore.mold == mold and visited.has(spore.spot))
+    planted = app.history.count(done => done == :plant(mold))
+    expect game.pouch.count(carried => carried == mold) == picked - planted
+  }
+}
+
+fn trail(start: Spot, history: [Action]) -> List<Spot> {
+  var spots = List<Spot>(), here = start
+  for action in history {
+    if action is :walk(direction) {
+      here = step(here, direction)
+      spots.push(here)
+    }
+  }
+
+  spots
 }
