@@ -65,10 +65,12 @@ pub fn Game.new(layout: Layout) -> Game {
 // Fails if the game refuses one of the actions.
 pub fn Game.replay(layout: Layout, actions: [Action]) -> Game {
   claim if succeeds { played(layout, actions) == result }
+  claim if succeeds { result.nest == layout.nest and result.wells == layout.wells }
 
   var game = Game.new(layout)
   for index, action in actions {
     invariant played(layout, actions[..index]) == game
+    invariant game.nest == layout.nest and game.wells == layout.wells
 
     game.act(action)
   }

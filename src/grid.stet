@@ -60,6 +60,9 @@ pub fn around(spot: Spot) -> [Spot; 8] {
 
 // The square of the straight distance between two spots, the shorter way around.
 pub fn squared_distance(a: Spot, b: Spot) -> Int {
+  claim (result == 0) == (a == b)
+  claim if touches(b, a) { result <= 2 }
+
   columns = (column_of(a) - column_of(b)).abs()
   rows = (row_of(a) - row_of(b)).abs()
   min(columns, width - columns).pow(2) + min(rows, height - rows).pow(2)

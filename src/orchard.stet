@@ -1,11 +1,13 @@
 // Makes peaches that can be won. Scouts play a peach that has no wells, planting at random, and
 // then the wells are dug along the roads that one of them left. Her moves are the solution.
+part proofs/orchard
+
 import random { Rng }
 import ./forecast { Forecast }
-import ./game { Action, Game, Layout, Spore }
-import ./grid { Direction, Spot, area, spot_at, squared_distance, step }
-import ./peach { Mold }
-import ./routes { Distances, distances }
+import ./game { Action, Game, Layout, Spore, played }
+import ./grid { Direction, Spot, area, spot_at, squared_distance, step, touches }
+import ./peach { Mold, ending }
+import ./routes { Distances, distances, is_reachable }
 
 pub const well_count = 7
 
@@ -24,11 +26,46 @@ pub data Puzzle { layout: Layout, solution: List<Action> }
 // The same number always gives the same peach.
 pub fn pick(number: u32) -> Puzzle {
   claim is_fair(result)
+  claim is_stocked(result.layout) and has_its_wells(result.layout)
+
+  // Every well is joined to the nest once the solution is played, and none is if she only waits.
+  claim played(result.layout, result.solution) is some(game) and every well in result.layout.wells {
+    is_reachable(ending(game.peach), result.layout.nest, well)
+  }
+
+  claim played(result.layout, []) is some(game) and every well in result.layout.wells {
+    not is_reachable(ending(game.peach), result.layout.nest, well)
+  }
 
   var rng = random.new(number)
   loop {
     if attempt(edit rng) is some(puzzle) and is_fair(puzzle) { return puzzle }
   }
+}
+
+// There are three colonies and six spores, as NOTES.md promises, on different cells outside the
+// nest.
+spec fn is_stocked(layout: Layout) -> Bool {
+  layout.colonies.size == 3
+    and layout.spores.size == 6
+    and (every i in 0..3, j in 0..i { layout.colonies[i].spot != layout.colonies[j].spot })
+    and (every i in 0..6, j in 0..i { layout.spores[i].spot != layout.spores[j].spot })
+    and (every colony in layout.colonies, spore in layout.spores { colony.spot != spore.spot })
+    and (every colony in layout.colonies { is_outside_nest(layout, colony.spot) })
+    and (every spore in layout.spores { is_outside_nest(layout, spore.spot) })
+}
+
+// There are seven wells, each on a cell of its own.
+spec fn has_its_wells(layout: Layout) -> Bool {
+  layout.wells.size == 7
+    and (every i in 0..7, j in 0..i { layout.wells[i] != layout.wells[j] })
+    and (every well in layout.wells { is_outside_nest(layout, well) })
+    and (every well in layout.wells, colony in layout.colonies { well != colony.spot })
+    and (every well in layout.wells, spore in layout.spores { well != spore.spot })
+}
+
+spec fn is_outside_nest(layout: Layout, spot: Spot) -> Bool {
+  spot != layout.nest and not touches(layout.nest, spot)
 }
 
 // Says whether the solution reaches every well, while doing nothing reaches none.
@@ -40,11 +77,18 @@ fn is_fair(puzzle: Puzzle) -> Bool {
 
 // Returns none if the game refuses one of the actions.
 fn final_score(layout: Layout, actions: [Action]) -> Size? {
+  claim if result is some(score) {
+    played(layout, actions) is some(game)
+      and score == layout.wells.count(well => is_reachable(ending(game.peach), layout.nest, well))
+  }
+
   game = Game.replay(layout, actions) catch _ { return none }
   Forecast.of(game).score
 }
 
 fn attempt(edit rng: Rng) -> Puzzle? {
+  claim if result is some(puzzle) { is_stocked(puzzle.layout) and has_its_wells(puzzle.layout) }
+
   layout = try layout_without_wells(edit rng)
   start = Game.new(layout) catch _ { panic("the colonies are spaced apart") }
   scouts = List.filled_by(scout_count, _ => Scout.play(start, edit rng))
@@ -60,9 +104,14 @@ fn attempt(edit rng: Rng) -> Puzzle? {
       and is_apart(spot, occupied, 2)
   })
 
+  prove every spot in remote { is_outside_nest(layout, spot) }
+  prove every spot in remote { not occupied.has(spot) }
+  prove every colony in layout.colonies { occupied.has(colony.spot) }
+  prove every spore in layout.spores { occupied.has(spore.spot) }
   for index, scout in scouts {
     sites = remote.filter(spot => networks[index][spot] is not none)
     if scatter(edit rng, sites, well_count, 5) is some(wells) {
+      prove every well in wells { remote.has(well) }
       return Puzzle { layout: Layout { ..layout, wells }, solution: scout.actions }
     }
   }
@@ -76,39 +125,62 @@ fn passes(routes: Distances, spot: Spot) -> Bool {
 }
 
 fn layout_without_wells(edit rng: Rng) -> Layout? {
+  claim if result is some(layout) { layout.nest == nest and is_stocked(layout) }
+
   var bruises = List<Spot>()
   for center in try scatter(edit rng, all_spots, bruise_count, 7) {
     squared_radius = rng.between(4, 10)
     bruises += all_spots.filter(spot => squared_distance(spot, center) <= squared_radius)
   }
 
-  far = all_spots.filter(spot => is_apart(spot, [nest], 7))
+  far = spots_apart_from([nest], 7)
   colonies = try scatter(edit rng, far, colony_count, 8)
 
   // The first two spores are in sight of the nest, so that she has something to plant early.
   close = all_spots.filter(spot => 9 <= squared_distance(spot, nest) <= 16)
   first = try scatter(edit rng, close, 2, 3)
+  prove every spot in colonies { far.has(spot) and squared_distance(spot, nest) >= 49 }
+  prove every spot in close { 9 <= squared_distance(spot, nest) <= 16 }
+  prove every spot in first { close.has(spot) and 9 <= squared_distance(spot, nest) <= 16 }
   taken = first + colonies + [nest]
-  free = all_spots.filter(spot => is_apart(spot, taken, 4))
-  spores = first + try scatter(edit rng, free, spore_count - 2, 4)
+  free = spots_apart_from(taken, 4)
+  rest = try scatter(edit rng, free, spore_count - 2, 4)
+  prove every spot in rest, other in taken {
+    free.has(spot) and squared_distance(spot, other) >= 16
+  }
 
-  Layout {
+  proof spores_are_apart(colonies, first, rest)
+  spores = first + rest
+
+  layout = Layout {
     nest,
     bruises,
     colonies: with_molds(edit rng, colonies),
     spores: with_molds(edit rng, spores),
   }
+
+  proof spots_stock_a_layout(layout, colonies, spores)
+  layout
 }
 
 // Deals the molds out in turn, in a random order.
 fn with_molds(edit rng: Rng, spots: [Spot]) -> List<Spore> {
+  claim result.size == spots.size and every i in 0..spots.size { result[i].spot == spots[i] }
+
   var molds = Mold.all
   rng.shuffle(edit molds)
   List.filled_by(spots.size, i => Spore { spot: spots[i], mold: molds[i % molds.size] })
 }
 
 // Chooses `count` of the sites, at least `gap` apart. Returns none if it runs out of room.
-fn scatter(edit rng: Rng, sites: [Spot], count: Int, gap: Int) -> List<Spot>? {
+fn scatter(edit rng: Rng, sites: [Spot], count: Size, gap: Int) -> List<Spot>? {
+  claim if result is some(spots) {
+    spots.size == count
+      and (every spot in spots { sites.has(spot) })
+      and (every i in 0..count, j in 0..i { squared_distance(spots[i], spots[j]) >= gap * gap })
+      and (gap == 0 or are_distinct(spots))
+  }
+
   var chosen = List<Spot>()
   for _ in 0..count {
     site = try rng.choice(sites.filter(spot => is_apart(spot, chosen, gap)))
@@ -118,7 +190,15 @@ fn scatter(edit rng: Rng, sites: [Spot], count: Int, gap: Int) -> List<Spot>? {
   chosen
 }
 
+fn spots_apart_from(others: [Spot], gap: Int) -> List<Spot> {
+  claim every spot in result, other in others { squared_distance(spot, other) >= gap * gap }
+
+  all_spots.filter(spot => is_apart(spot, others, gap))
+}
+
 fn is_apart(spot: Spot, others: [Spot], gap: Int) -> Bool {
+  claim result == every other in others { squared_distance(spot, other) >= gap * gap }
+
   others.all(other => squared_distance(spot, other) >= gap * gap)
 }
 
