@@ -1,6 +1,6 @@
 // One game: the mite, her spores, and the score.
-import ./grid { Direction, Spot, around, is_step, shares_side, step }
-import ./peach { Mold, Peach, ending, is_plantable, is_planted }
+import ./grid { Direction, Spot, area, around, is_step, shares_side, step }
+import ./peach { Mold, Peach, ending, is_plantable, is_planted, toughness }
 import ./routes { distances, is_reachable }
 
 pub data Spore { spot: Spot, mold: Mold }
@@ -31,6 +31,9 @@ pub type Game {
   claim @peach.cells[@nest] == :road
   claim every spot in around(@nest) { @peach.cells[spot] == :road }
   claim every well in @wells { @peach.cells[well] == :road }
+
+  // However she plays, a game can't go on for ever, since each turn uses up some of the skin.
+  claim @turn + @peach.life() <= area * toughness
 
 // Fails if one of the layout's colonies can't be planted.
 pub fn Game.new(layout: Layout) -> Game {
@@ -111,6 +114,8 @@ pub fn Game.refusal(self, action: Action) -> Refusal? {
 
 // Walking and waiting take a turn, in which the molds grow. Planting takes no time.
 pub fn Game.act(edit self, action: Action) {
+  claim terminates
+  claim never panics
   claim fails == ((old self).refusal(action) is not none)
   claim succeeds == is_allowed(old self, action)
   claim if fails { identical(self, old self) }
@@ -200,6 +205,8 @@ fn Game.pick_up(edit self) {
 }
 
 fn Game.pass_turn(edit self) {
+  proved require not @is_over()
+
   @peach.grow()
   @spores.retain(spore => @peach.is_bare(spore.spot))
   @turn += 1

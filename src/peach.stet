@@ -73,6 +73,7 @@ fn touches_rival(cells: Cells, spot: Spot, mold: Mold) -> Bool {
 pub fn Peach.plant(edit self, spot: Spot, mold: Mold) {
   claim fails == ((old self).refusal(spot, mold) is not none)
   claim succeeds == is_plantable(old self, spot, mold)
+  claim if succeeds { @life() < (old self).life() }
   claim @bruised == old @bruised
   claim if succeeds {
     (old @cells)[spot] is :skin(_) and @cells[spot] == :mold(mold)
@@ -140,6 +141,8 @@ pub fn Peach.grow(edit self) {
   claim every spot: Spot {
     if is_wearing(old @cells, spot) { life_left(@cells[spot]) < life_left((old @cells)[spot]) }
   }
+
+  claim (old self).is_settled() or @life() < (old self).life()
 
   proposed = @proposals()
   prove every spot: Spot { is_proposed_by_the_rules(self, spot, proposed[spot]) } by {
@@ -295,7 +298,7 @@ pub fn Peach.settled(self) -> Peach {
   var peach = copy self
   while not peach.is_settled() {
     invariant ending(peach) == ending(self)
-    decreases peach.cells.sum(cell => life_left(cell))
+    decreases peach.life()
 
     peach.grow()
   }
@@ -305,10 +308,13 @@ pub fn Peach.settled(self) -> Peach {
 
 // The peach that waiting really ends in: the first that's settled, going one turn at a time.
 pub spec fn ending(peach: Peach) -> Peach {
-  decreases peach.cells.sum(cell => life_left(cell))
+  decreases peach.life()
 
   if peach.is_settled() { peach } else { ending(peach.grown()) }
 }
+
+// How much more wear all of the skin can take.
+pub spec fn Peach.life(self) -> Int { @cells.sum(cell => life_left(cell)) }
 
 spec fn life_left(cell: Cell) -> Int {
   if cell is :skin(wear) { toughness - wear } else { 0 }

@@ -58,7 +58,7 @@ pub proof fn no_mold_is_favored(peach: Peach, traded: Peach, one: Mold, other: M
 pub proof fn no_mold_is_favored_in_the_end(peach: Peach, traded: Peach, one: Mold, other: Mold) {
   require traded.bruised == peach.bruised
   require every each: Spot { traded.cells[each] == trade(peach.cells[each], one, other) }
-  decreases peach.cells.sum(cell => life_left(cell))
+  decreases peach.life()
   claim every spot: Spot {
     ending(traded).cells[spot] == trade(ending(peach).cells[spot], one, other)
   }

@@ -107,7 +107,7 @@ proof fn ties_move(peach: Peach, moved: Peach, how: Placement, spot: Spot) {
 // The same holds for a whole run of waiting.
 pub proof fn no_place_is_favored_in_the_end(peach: Peach, moved: Peach, how: Placement) {
   require is_placed(peach, moved, how)
-  decreases peach.cells.sum(cell => life_left(cell))
+  decreases peach.life()
   claim is_placed(ending(peach), ending(moved), how)
 
   settling_moves(peach, moved, how)
