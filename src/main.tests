@@ -19,6 +19,13 @@ test "q quits, and the terminal is put back" {
   expect Stdout.out.contains("MITE ON A PEACH")
 }
 
+test "it plays the peach whose number is given" {
+  run_as_written()
+  Env.arguments = ["77"]
+  Stdin.after(1s, "q")
+  expect main() == 0 and Stdout.out.contains("No. 77, turn 0")
+}
+
 test "Ctrl-C isn't a success" {
   run_as_written()
   Stdin.after(1s, "\x03")

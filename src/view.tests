@@ -1,8 +1,9 @@
 // A Session runs the view with no terminal. On peach 1, a green spore lies three steps below the
 // nest.
-import ./grid { spot_at }
+import ./grid { Spot, spot_at }
 import ./orchard
-import ./game
+import ./game { Action, Game }
+import ./routes
 
 // Types the keys, and returns the text on the screen.
 fn press(edit app: App, keys: Str, size: (Int, Int) = (80, 24)) -> Text {
@@ -71,8 +72,82 @@ test "the wells that the roads will reach are marked and counted" {
   expect text.contains("Wells: 7 of 7") and not board_of(text).any(line => line.contains("()"))
 }
 
+// Plays some of the solution, and compares the screen with a game that really waits to the end.
+test "the map and the counts show what waiting really ends in" {
+  solution = orchard.pick(1).solution
+  var app = App.new(1)
+  (moves, waits) = each(
+    (0, 0),
+    (3, 0),
+    (10, 0),
+    (17, 0),
+    (30, 0),
+    (solution.size, 0),
+    (0, 300),
+    (20, 300),
+    (solution.size, 300),
+  )
+  text = press(edit app, "m" + keys_of(solution[..moves]) + ".".repeat(waits))
+  expect text.contains("Wells: {waited_out(app.game).score()} of 7")
+
+  var shown = copy app.game
+  if app.in_hand is some(mold) and app.game.after(:plant(mold)) is some(planted) {
+    shown = planted
+    row = text.lines().first_where(line => line.contains("{mold.name} x")) else panic("no row")
+    expect row.contains(" {waited_out(shown).score()} well")
+  }
+
+  end = waited_out(shown)
+  from_nest = routes.distances(end.peach, end.nest)
+  board = board_of(text)
+  for spot in 0..grid.area {
+    column = 1 + 2 * (spot % 26)
+    expect board[1 + spot / 26][column..column + 2]
+      == plain_marks(app.game, spot, end.peach.is_bare(spot), from_nest[spot] is not none)
+  }
+}
+
+fn waited_out(start: Game) -> Game {
+  var end = copy start
+  while not end.is_over() { end.act(:wait) }
+  end
+}
+
+fn plain_marks(now: Game, spot: Spot, ends_bare: Bool, is_joined: Bool) -> Text {
+  if spot == now.mite { return "}\{" }
+  if now.wells.has(spot) {
+    return if is_joined { "<>" } else { "()" }
+  }
+
+  if grid.squared_distance(spot, now.nest) <= 2 { return "##" }
+  if now.spores.first_where(spore => spore.spot == spot) is some(spore) {
+    return "*{Int(spore.mold) + 1}"
+  }
+
+  if now.peach.cells[spot] is :mold(mold) { return ["%%", "&&", "@@", "XX"][Int(mold)] }
+  if ends_bare {
+    return if is_joined { "::" } else { ". " }
+  }
+
+  if now.peach.bruised[spot] { "~ " } else { "  " }
+}
+
+test "the round peach shows the same cells as the map, even across its edges" {
+  var app = App.new(1)
+  round = press(edit app, each("", "sss", "d".repeat(13), "w".repeat(10))).lines()
+  flat = board_of(press(edit app, "m"))
+  for south in -6..=6 {
+    for east in -6..=6 {
+      spot = grid.shifted(app.game.mite, east, south)
+      (here, there) = (26 + 2 * east, 1 + 2 * (spot % 26))
+      expect round[12 + south].pad_end(80).char_list()[here..here + 2]
+        == flat[1 + spot / 26].char_list()[there..there + 2]
+    }
+  }
+}
+
 // A scout plants each spore before she fetches the next, so it's still in her hand.
-fn keys_of(actions: [game.Action]) -> Text {
+fn keys_of(actions: [Action]) -> Text {
   var keys = ""
   for action in actions {
     keys.add(match action {
