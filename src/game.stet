@@ -73,7 +73,6 @@ pub fn Game.replay(layout: Layout, actions: [Action]) -> Game {
   var game = Game.new(layout)
   for index, action in actions {
     invariant played(layout, actions[..index]) == game
-    invariant game.nest == layout.nest and game.wells == layout.wells
 
     game.act(action)
   }

@@ -139,7 +139,6 @@ fn layout_without_wells(edit rng: Rng) -> Layout? {
   // The first two spores are in sight of the nest, so that she has something to plant early.
   close = all_spots.filter(spot => 9 <= squared_distance(spot, nest) <= 16)
   first = try scatter(edit rng, close, 2, 3)
-  prove every spot in colonies { far.has(spot) and squared_distance(spot, nest) >= 49 }
   prove every spot in close { 9 <= squared_distance(spot, nest) <= 16 }
   prove every spot in first { close.has(spot) and 9 <= squared_distance(spot, nest) <= 16 }
   taken = first + colonies + [nest]

@@ -9,6 +9,7 @@ pub fn comes_true(start: Game, actions: [Action]) -> Bool {
   forecast = Forecast.of(start)
   var game = copy start
   for action in actions {
+    // Neither a step nor a wait changes the ending, and nor does one that's refused.
     invariant has_same_future(game, start)
 
     game.act(action) catch _ {}

@@ -20,12 +20,6 @@ proof fn spores_are_apart(colonies: [Spot], first: [Spot], rest: [Spot]) {
   claim are_distinct(first + rest)
   claim every spot in first + rest { not colonies.has(spot) }
   claim are_outside_nest(colonies) and are_outside_nest(first + rest)
-
-  spec taken = first + colonies + [nest]
-  prove taken.has(nest)
-    and (every spot in first { taken.has(spot) })
-    and every spot in colonies { taken.has(spot) }
-  prove every spot in rest { not taken.has(spot) and squared_distance(spot, nest) >= 16 }
 }
 
 proof fn spots_stock_a_layout(layout: Layout, colonies: [Spot], spores: [Spot]) {

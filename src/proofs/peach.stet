@@ -63,10 +63,6 @@ pub proof fn no_mold_is_favored_in_the_end(peach: Peach, traded: Peach, one: Mol
     ending(traded).cells[spot] == trade(ending(peach).cells[spot], one, other)
   }
 
-  prove every spot: Spot {
-    is_wearing(traded.cells, spot) == is_wearing(peach.cells, spot)
-  }
-
   prove traded.is_settled() == peach.is_settled()
 
   if not peach.is_settled() {

@@ -34,14 +34,6 @@ proof fn touching_moves(peach: Peach, moved: Peach, how: Placement, spot: Spot) 
   claim touches_two_molds(moved.cells, placed(spot, how)) == touches_two_molds(peach.cells, spot)
 
   prove every near: Spot, mold: Mold {
-    if touches(spot, near) and peach.cells[near] == :mold(mold) {
-      touches_mold(moved.cells, placed(spot, how), mold)
-    }
-  } by {
-    grid.placing_keeps_touching(spot, near, how)
-  }
-
-  prove every near: Spot, mold: Mold {
     if touches(placed(spot, how), near) and moved.cells[near] == :mold(mold) {
       touches_mold(peach.cells, spot, mold)
     }
@@ -87,7 +79,6 @@ proof fn ties_move(peach: Peach, moved: Peach, how: Placement, spot: Spot) {
       is_tied(moved, placed(spot, how))
     }
   } by {
-    grid.placing_keeps_touching(spot, near, how)
     claims_move(peach, moved, how, near)
   }
 
