@@ -74,19 +74,20 @@ test "the wells that the roads will reach are marked and counted" {
 
 // Plays some of the solution, and compares the screen with a game that really waits to the end.
 test "the map and the counts show what waiting really ends in" {
-  solution = orchard.pick(1).solution
-  var app = App.new(1)
-  (moves, waits) = each(
-    (0, 0),
-    (3, 0),
-    (10, 0),
-    (17, 0),
-    (30, 0),
-    (solution.size, 0),
-    (0, 300),
-    (20, 300),
-    (solution.size, 300),
+  (number, moves, waits) = each(
+    (1, 0, 0),
+    (1, 3, 0),
+    (1, 10, 0),
+    (1, 17, 0),
+    (1, 30, 0),
+    (1, 71, 0),  // the whole solution
+    (1, 0, 300),
+    (1, 20, 300),
+    (1, 71, 300),
+    (5, 0, 300),  // roads that miss the nest
   )
+  var app = App.new(u32(number))
+  solution = orchard.pick(u32(number)).solution
   text = press(edit app, "m" + keys_of(solution[..moves]) + ".".repeat(waits))
   expect text.contains("Wells: {waited_out(app.game).score()} of 7")
 
