@@ -57,6 +57,16 @@ pub fn Game.new(layout: Layout) -> Game {
     every spot: Spot { result.peach.bruised[spot] == layout.bruises.has(spot) }
   }
 
+  // All the rest is fresh skin, apart from the nest and the wells.
+  claim if succeeds {
+    every spot: Spot {
+      result.peach.cells[spot] is :skin(0) | :mold(_)
+        or spot == layout.nest
+        or around(layout.nest).has(spot)
+        or layout.wells.has(spot)
+    }
+  }
+
   var roads = copy layout.wells
   roads.push(layout.nest)
   roads.extend(around(layout.nest))
