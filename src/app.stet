@@ -42,6 +42,9 @@ pub type App {
   pub readonly in_hand: Mold? = none,     // the spore that she's ready to plant
   pub readonly refusal: Refusal? = none,  // why the last key did nothing
 }
+  // She plays the peach that was dealt for this number, so all that `pick` claims is true of it.
+  claim @puzzle == orchard.pick(@number)
+
   // Replaying the history gives the game, which is what lets her undo.
   claim played(@puzzle.layout, @history) == @game
 
