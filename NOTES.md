@@ -18,8 +18,9 @@
 - The skin is 26 cells by 20. The mite walks, and roads connect, across sides and never across corners. Mold touches and spreads across both.
 - Each turn, bare skin gains 2 wear for each side that mold touches and 1 for each corner, or twice that on a bruise. The mold claims it at 80.
 - A peach has settled when no mold touches any skin that it could take. Skin that roads have sealed off stays bare, and can be walked on.
-- A peach starts with a nest of 3 cells by 3, seven wells, three wild colonies, four bruises and six loose spores. There are four molds.
-- The pouch has no limit. A loose spore is lost when mold covers it.
+- A peach starts with a nest of 3 cells by 3, seven wells, three wild colonies, four bruises and six loose spores. The wells, colonies and spores lie on different cells, outside the nest. Bruises may touch, but never overlap.
+- There are four molds. The wild colonies are of three different ones, and there's a spore of each of the four.
+- The pouch has no limit. A loose spore is lost when mold covers it, but she gets one that's covered on the turn that she reaches it.
 - A spore can't be planted on mold, a road, a well or the nest, or where a rival touches. She then keeps it.
 - Planting takes no turn, and nor does a move that's refused.
 - Where the mite ends up doesn't affect the score. If mold closes in on her, she can still wait or undo.

@@ -27,19 +27,38 @@ Dots show where the roads will end up: `::` if they'll join the nest, and `.` if
 | `?`, `q` | Show the rules, or quit |
 
 ## What's proved
+The proofs cover the rules and the state of the interface. They stop short of the keys and the screen.
+
+**Growth**
 - Different molds never touch, even at a corner.
-- Skin that touches two molds stays bare for good, and so does skin that a mold claims on the same turn as a rival claims a cell beside it.
-- No mold is favored: if two molds trade places before a turn of growth, they have just traded places after it.
-- Every step or wait grows the molds once. A road never closes, and the nest and the wells are never overgrown.
-- The mite moves one cell at a time, and never onto mold.
-- A peach that's left alone always settles, and then stays as it is.
+- Skin becomes a road if it touches two molds, or if a mold claims it on the same turn as a rival claims a cell beside it. It becomes one at no other time.
+- Skin wears at the rates in NOTES.md, twice as fast on a bruise. A mold claims it at 80, and gets it unless there's such a tie.
+- No mold and no place is favored. If two molds trade places, or the whole skin is slid along or mirrored, then the next turn and the settled peach change in just that way.
+- A road never closes, and the nest and the wells are never overgrown.
+- Every peach settles, whatever she does, and then stays as it is.
+
+**The mite**
+- A game starts as it was dealt, with her in the nest and an empty pouch.
+- Until the peach has settled, she can always wait, step onto a bare cell, or plant a spore from her pouch on skin that no rival touches. All else is refused, and leaves the game as it was. No action can panic.
+- She moves one cell at a time, in the direction that was asked, and never onto mold. Every step or wait grows the molds once.
+- Planting puts that mold on her cell and no other, and takes no turn.
+- A spore keeps its mold. It leaves the ground only when she walks onto it or mold covers it, and leaves the pouch only by being planted. She only holds one that she has.
+- Undo gives exactly the game from before her last step, planting or run of waiting, and restarting gives the game as it was dealt.
+
+**The score and the forecast**
 - The score is exactly the number of wells that a walk over bare cells joins to the nest.
+- The forecast is the peach, the routes and the score that the game really ends in, wherever she walks, until she plants again. A preview is the same for the peach with that spore planted. Neither is ever out of date.
+
+**Dealing**
+- A peach has three colonies, six spores and seven wells, all on different cells outside the nest.
+
+Only growth, settling and the mite's actions in a game are proved to finish without a panic. The other proofs are about the calls that return, so that dealing, finding routes and undo do return is only tested.
 
 ## What's checked at run time
-Before a peach is dealt, its solution is played, and has to reach all seven wells, while doing nothing has to reach none. That the search for such a peach ends is only tested. It typically takes about a tenth of a second.
+Before a peach is dealt, its solution is played, and has to reach all seven wells, while doing nothing has to reach none. It's proved that this check is made on every peach, and that it judges by the rules above. That the search for such a peach ends is only tested. It typically takes about a tenth of a second.
 
 ## What's only tested
-- How fast molds grow, and so when they claim a cell, against a plain model.
-- That no colony gains from its place on the grid.
-- That the dots come true wherever she walks.
-- Picking up and spending spores, undo, the keys, and all that's drawn, including the score as it's shown.
+- All that's drawn. Each cell of the map and the counts of wells are compared with a game that waits to the end, at ten chosen moments. Colors aren't tested.
+- What each key does, which spore comes into her hand, the reason that's given for a refusal, and playing by itself after Enter or `V`.
+- That the wild colonies are of three different molds, that there's a spore of each of the four, and that the bruises cover as much skin as four should.
+- That a number always gives the same peach.
