@@ -1,5 +1,6 @@
 // A Session runs the view with no terminal. On peach 1, a green spore lies three steps below the
 // nest.
+import colors { ColorSupport }
 import ./grid { Spot, spot_at }
 import ./orchard
 import ./game { Action, Game }
@@ -237,4 +238,29 @@ test "any keys can be typed in a window of any size" (choices: List<u8>, width: 
   for choice in choices.first_items(40) { typed.push(keys[choice % keys.size]) }
   _ = press(edit app, typed, size: (width, height))
   expect press(edit app, "xR").contains("No. 1, turn 0")
+}
+
+// Returns the style that a terminal with this palette is sent for a run of text.
+fn style_on(palette: ColorSupport, run: tui.Run) -> tui.Style {
+  sent = tui.format_runs([run], palette)
+  codes = sent.strip_prefix("\x1b[") else return tui.Style {}
+  tui.Style {}.after_codes(codes.cut('m').0)
+}
+
+fn runs_of(edit app: App) -> List<tui.Run> {
+  var session = ui.Session.new((80, 24))
+  frame = session.render((edit provider) => with ui.View = edit provider { show(edit app) })
+  frame.runs().flat_map(row => row)
+}
+
+test "roads, bruises and molds can be seen on a terminal with 16 colors" {
+  var app = App.new(1)
+  _ = press(edit app, "sss")
+  mark = each(":", "~", "%")
+  runs = runs_of(edit app).filter(run => run.text.contains(mark))
+  expect not runs.is_empty()
+  for run in runs {
+    style = style_on(:ansi16, run)
+    expect style.background == :usual or style.color != style.background
+  }
 }
