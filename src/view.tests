@@ -1,5 +1,6 @@
 // A Session runs the view with no terminal. On peach 1, a green spore lies three steps below the
 // nest.
+import arrays
 import colors { ColorSupport }
 import ./grid { Spot, spot_at }
 import ./orchard
@@ -263,4 +264,54 @@ test "roads, bruises and molds can be seen on a terminal with 16 colors" {
     style = style_on(:ansi16, run)
     expect style.background == :usual or style.color != style.background
   }
+}
+
+test "every mark stands out from its cell, however many colors the terminal has" (
+  number: u32,
+  moves: u8,
+  waits: u8,
+) {
+  var app = App.new(number)
+  solution = orchard.pick(number).solution
+  _ = press(edit app, keys_of(solution[..moves % (solution.size + 1)]) + ".".repeat(waits / 2))
+  round = runs_of(edit app)
+  app.toggle_map()
+  for run in round + runs_of(edit app) {
+    if run.text.is_blank() or run.style.background == :usual { continue }
+    expect stands_out_in_16_colors(style_on(:ansi16, run))
+    expect contrast(style_on(:ansi256, run)) >= 1.5
+    expect contrast(style_on(:true_color, run)) >= 1.5
+  }
+}
+
+// Each terminal has its own shades of these, and many show a bold color as its bright form.
+fn stands_out_in_16_colors(style: tui.Style) -> Bool {
+  (ink, paper) = (index_of(style.color), index_of(style.background))
+  ink != paper and not (style.bold and ink + 8 == paper)
+}
+
+fn index_of(color: tui.Color) -> Int {
+  if color is :numbered(index) { return index }
+  named: [tui.Color; 8] = [:black, :red, :green, :yellow, :blue, :magenta, :cyan, :white]
+  named.find(color) else panic("it isn't one of the 16")
+}
+
+// The ratio that WCAG defines, from 1 for colors that are equally light to 21 for black on white.
+fn contrast(style: tui.Style) -> F64 {
+  (ink, paper) = (luminance(style.color) + 0.05, luminance(style.background) + 0.05)
+  max(ink / paper, paper / ink)
+}
+
+fn luminance(color: tui.Color) -> F64 {
+  levels: [u8; 6] = [0, 95, 135, 175, 215, 255]
+  channels: [u8; 3] = match color {
+    :rgb(red, green, blue) => [red, green, blue]
+    :numbered(index) if index >= 232 => [8 + 10 * (index - 232); 3]
+    :numbered(index) if index >= 16 =>
+      arrays.map([36, 6, 1], unit => levels[(Int(index) - 16) / unit % 6])
+    else => panic("its shade is up to the terminal")
+  }
+
+  light = channels.map(channel => colors.srgb_to_linear(F64(channel) / 255.0))
+  0.2126 * light[0] + 0.7152 * light[1] + 0.0722 * light[2]
 }
