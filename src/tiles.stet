@@ -25,7 +25,10 @@ const unripe = rgb(250, 204, 112)
 const ripe = rgb(244, 108, 88)
 const bruise = rgb(170, 98, 62)
 const flesh = rgb(255, 236, 196)
-const bark = rgb(104, 52, 24)
+
+// These inks are nearly gray, so that with only 16 colors they don't turn into their paper's hue.
+const bark = rgb(40, 30, 26)
+const fuzz = rgb(184, 184, 184)
 
 // The skin goes on reddening for this many turns.
 const ripening_turns = 120
@@ -33,12 +36,13 @@ const ripening_turns = 120
 // A cell is two characters wide, which makes it about square.
 pub data Tile { marks: Text, ink: Color, paper: Color }
 
+// Many terminals brighten what's bold, which could turn a dark ink into the color of its paper.
 pub fn Tile.style(self) -> tui.Style {
-  tui.Style { color: @ink.on_terminal(), background: @paper.on_terminal(), bold: true }
+  tui.Style { color: @ink.on_terminal(), background: @paper.on_terminal(), bold: @ink == white }
 }
 
 pub const mite = Tile { marks: "}\{", ink: white, paper: rgb(214, 0, 32) }
-pub const nest = Tile { marks: "##", ink: rgb(190, 130, 50), paper: white }
+pub const nest = Tile { marks: "##", ink: rgb(140, 90, 30), paper: white }
 pub const missed_well = Tile { marks: "()", ink: white, paper: rgb(48, 24, 16) }
 pub const reached_well = Tile { marks: "<>", ink: bark, paper: rgb(255, 232, 0) }
 pub const road = Tile { marks: "::", ink: bark, paper: flesh }
@@ -68,8 +72,7 @@ pub table key_of(mold: Mold) -> Char {
 }
 
 pub fn colony(mold: Mold) -> Tile {
-  color = mold_color(mold)
-  Tile { marks: mold_marks(mold), ink: color.toward(white, 0.24), paper: color }
+  Tile { marks: mold_marks(mold), ink: fuzz, paper: mold_color(mold) }
 }
 
 pub fn spore(mold: Mold) -> Tile {

@@ -315,3 +315,10 @@ fn luminance(color: tui.Color) -> F64 {
   light = channels.map(channel => colors.srgb_to_linear(F64(channel) / 255.0))
   0.2126 * light[0] + 0.7152 * light[1] + 0.0722 * light[2]
 }
+
+test "the nest can be seen in the shadow at the peach's rim" {
+  var app = App.new(1)
+  _ = press(edit app, "wwwwwwaaaaaaaa")
+  runs = runs_of(edit app).filter(run => run.text.contains("#"))
+  expect runs.size > 1 and runs.all(run => contrast(run.style) >= 1.5)
+}
