@@ -182,6 +182,11 @@ test "u and Backspace undo, R restarts, and N deals the next peach" {
   expect press(edit app, "dN").contains("No. 2, turn 0")
 }
 
+test "Backspace undoes on a terminal that sends it as Ctrl-H" {
+  var app = App.new(1)
+  expect press(edit app, "dd\x08").contains("No. 1, turn 1")
+}
+
 // Types each set of keys in turn, and lets some time pass after it.
 fn watch(edit app: App, script: [(Str, Duration)]) -> Text {
   var session = ui.Session.new((80, 24)), text = ""
