@@ -187,6 +187,51 @@ test "Backspace undoes on a terminal that sends it as Ctrl-H" {
   expect press(edit app, "dd\x08").contains("No. 1, turn 1")
 }
 
+// She has a green spore in her hand, and room to go each way.
+fn in_play() -> App {
+  var app = App.new(1)
+  _ = press(edit app, "sss")
+  app
+}
+
+type Job = walk(Direction) | settle | undo
+
+table keys_sent_for(job: Job) -> List<Text> {
+  :walk(:up)    => ["\x1b[A", "\x1bOA", "w", "k"]
+  :walk(:down)  => ["\x1b[B", "\x1bOB", "s", "j"]
+  :walk(:right) => ["\x1b[C", "\x1bOC", "d", "l"]
+  :walk(:left)  => ["\x1b[D", "\x1bOD", "a", "h"]
+  :settle       => ["\r", "\x1bOM"]
+  :undo         => ["\x7f", "\x08", "u"]
+}
+
+test "a key does its job, however a terminal sends it" {
+  before = in_play()
+  job = each(Job.walk(each(Direction.all)), Job.settle, Job.undo)
+  var expected = copy before
+  match job {
+    :walk(direction) => expected.walk(direction)
+    :settle => expected.let_settle()
+    :undo => expected.undo()
+  }
+
+  var app = copy before
+  _ = press(edit app, each(keys_sent_for(job)))
+  expect app == expected and app != before
+}
+
+test "whichever key stops the settling or closes the rules does nothing else" {
+  before = in_play()
+  opening = each("\r", "?")
+  for byte in 0..128 {
+    // A terminal's Escape is only known to be a key once some time has passed.
+    if byte == 27 { continue }
+    var app = copy before
+    _ = press(edit app, "{opening}{Char(u8(byte))}")
+    expect app == before
+  }
+}
+
 // Types each set of keys in turn, and lets some time pass after it.
 fn watch(edit app: App, script: [(Str, Duration)]) -> Text {
   var session = ui.Session.new((80, 24)), text = ""
