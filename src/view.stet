@@ -51,7 +51,7 @@ fn rules_dialog(edit app: App) {
 
   ui.intercept_keys(event => {
     app.shows_rules = false
-    event is not :key(_, :ctrl)
+    not is_for_terminal(event)
   })
 }
 
@@ -64,12 +64,15 @@ fn run_autoplay(edit app: App) {
   autoplay = app.autoplay else return
   if ui.every("autoplay", tick_period(autoplay)) { app.tick() }
 
-  // Any key stops it and does nothing more, except for those that leave the program.
+  // Any key stops it and does nothing more to the game.
   ui.intercept_keys(event => {
     app.stop_autoplay()
-    event is not (:key(:char('q'), :plain) | :key(_, :ctrl))
+    not is_for_terminal(event) and event is not :key(:char('q'), :plain)
   })
 }
+
+// `ui.run` quits, suspends and redraws at these keys, so they always have to reach it.
+fn is_for_terminal(event: tui.Event) -> Bool { event is :key(:char('c' | 'z' | 'l'), :ctrl) }
 
 table keys_for(direction: Direction) -> [tui.Key; 3] {
   :up    => [:up, :char('w'), :char('k')]
@@ -91,7 +94,7 @@ fn handle_keys(edit app: App) {
 
   if ui.is_pressed(:char(' ')) { app.plant() }
   if ui.is_pressed(:char('.')) { app.wait() }
-  if ui.is_pressed(:char('u')) or ui.is_pressed(:backspace) { app.undo() }
+  if ui.is_pressed(:char('u')) or is_backspace_pressed() { app.undo() }
   if ui.is_pressed(:enter) { app.let_settle() }
   if ui.is_pressed(:char('V')) { app.show_solution() }
   if ui.is_pressed(:char('R')) { app.restart() }
@@ -99,6 +102,11 @@ fn handle_keys(edit app: App) {
   if ui.is_pressed(:char('?')) { app.shows_rules = true }
   if ui.is_pressed(:char('m')) { app.toggle_map() }
   if ui.is_pressed(:char('q')) { ui.quit() }
+}
+
+// Some terminals send Backspace as Ctrl-H.
+fn is_backspace_pressed() -> Bool {
+  ui.is_pressed(:backspace) or ui.is_pressed(:char('h'), mods: :ctrl)
 }
 
 fn screen(app: App) {
