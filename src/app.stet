@@ -58,6 +58,8 @@ pub type App {
   claim if @in_hand is some(mold) { @game.pouch.has(mold) }
 
 pub fn App.new(number: u32) -> App {
+  claim result.number == number and result.history.is_empty()
+
   puzzle = orchard.pick(number)
   game = replayed(puzzle, [])
   App { number, puzzle, outlook: Outlook.of(game), game }
@@ -78,7 +80,11 @@ pub fn App.forecast(self) -> read Forecast {
 // The round peach hides its far side, so a finished one is always laid flat.
 pub fn App.shows_whole_skin(self) -> Bool { @is_peeled or @game.is_over() }
 
-pub fn App.toggle_map(edit self) { @is_peeled = not @is_peeled }
+pub fn App.toggle_map(edit self) {
+  claim has_same_game(old self, self)
+
+  @is_peeled = not @is_peeled
+}
 
 pub fn App.walk(edit self, direction: Direction) {
   claim has_tried(old self, :walk(direction), self)
@@ -96,7 +102,7 @@ pub fn App.plant(edit self) {
   claim if old @in_hand is some(mold) {
     has_tried(old self, :plant(mold), self)
   } else {
-    @history == old @history and @puzzle == old @puzzle
+    has_same_game(old self, self)
   }
 
   if @in_hand is some(mold) { @act(:plant(mold)) } else { @refusal = :no_spore }
@@ -104,6 +110,8 @@ pub fn App.plant(edit self) {
 
 // Takes a spore of this mold in hand, or puts it away if it's there already.
 pub fn App.choose(edit self, mold: Mold) {
+  claim has_same_game(old self, self)
+
   if not @game.pouch.has(mold) {
     @refusal = :no_spore
     return
@@ -114,6 +122,8 @@ pub fn App.choose(edit self, mold: Mold) {
 }
 
 pub fn App.let_settle(edit self) {
+  claim has_same_game(old self, self)
+
   if not @game.is_over() { @autoplay = :settling }
 }
 
@@ -123,7 +133,11 @@ pub fn App.show_solution(edit self) {
 }
 
 // Call this before anything else that the player does.
-pub fn App.stop_autoplay(edit self) { @autoplay = none }
+pub fn App.stop_autoplay(edit self) {
+  claim has_same_game(old self, self)
+
+  @autoplay = none
+}
 
 pub fn App.tick(edit self) {
   if @autoplay == :solving and @puzzle.solution.get(@history.size) is some(action) {
@@ -159,6 +173,8 @@ pub fn App.restart(edit self) {
 }
 
 pub fn App.next_peach(edit self) {
+  claim @number == (Int(old @number) + 1) % (1 << 32) and @history.is_empty()
+
   self = App { ..App.new(@number +% 1), is_peeled: @is_peeled }
 }
 
@@ -172,6 +188,10 @@ fn App.go_back_to(edit self, take history: List<Action>) {
 
 fn replayed(puzzle: Puzzle, history: [Action]) -> Game {
   Game.replay(puzzle.layout, history) catch _ { panic("all of this has been played before") }
+}
+
+spec fn has_same_game(before: App, after: App) -> Bool {
+  after.puzzle == before.puzzle and after.history == before.history
 }
 
 // The action was played and recorded if the rules allow it. Otherwise the game is as it was.
