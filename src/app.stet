@@ -87,18 +87,24 @@ pub fn App.toggle_map(edit self) {
 }
 
 pub fn App.walk(edit self, direction: Direction) {
+  claim terminates
+  claim never panics
   claim has_tried(old self, :walk(direction), self)
 
   @act(:walk(direction))
 }
 
 pub fn App.wait(edit self) {
+  claim terminates
+  claim never panics
   claim has_tried(old self, :wait, self)
 
   @act(:wait)
 }
 
 pub fn App.plant(edit self) {
+  claim terminates
+  claim never panics
   claim if old @in_hand is some(mold) {
     has_tried(old self, :plant(mold), self)
   } else {

@@ -10,6 +10,8 @@ import ./routes { Distances, distances, is_reachable }
 pub data Forecast { peach: Peach, from_nest: Distances, score: Size }
 
 pub fn Forecast.of(game: Game) -> Forecast {
+  claim terminates
+  claim never panics
   claim result.peach.is_settled()
   claim result.peach == ending(game.peach)
   claim if game.is_over() { result.peach == game.peach }
@@ -22,6 +24,8 @@ pub fn Forecast.of(game: Game) -> Forecast {
 
 // Returns none if she can't plant this mold where she stands.
 pub fn Forecast.after_planting(game: Game, mold: Mold) -> Forecast? {
+  claim terminates
+  claim never panics
   claim (result is not none) == is_allowed(game, :plant(mold))
   claim every planted: Peach {
     if result is some(preview) and is_planted(game.peach, game.mite, mold, planted) {

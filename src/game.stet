@@ -224,6 +224,8 @@ fn Game.pass_turn(edit self) {
 // Counts the wells that can be reached from the nest now. It's the final score once the game is
 // over.
 pub fn Game.score(self) -> Size {
+  claim terminates
+  claim never panics
   claim result == @wells.count(well => is_reachable(@peach, @nest, well))
 
   from_nest = distances(@peach, @nest)

@@ -23,6 +23,8 @@ pub spec fn is_reachable(peach: Peach, from: Spot, to: Spot) -> Bool {
 pub type Distances = [Int?; area]
 
 pub fn distances(peach: Peach, from: Spot) -> Distances {
+  claim terminates
+  claim never panics
   claim every to: Spot { (result[to] is not none) == is_reachable(peach, from, to) }
 
   var found: Distances = [none; area], queue = List<Spot>(), done = 0
@@ -34,12 +36,15 @@ pub fn distances(peach: Peach, from: Spot) -> Distances {
 
   while done < queue.size {
     invariant is_searched(peach, from, found, queue, done)
+    invariant is_counted(found, queue)
+    decreases area - done
 
     here = queue[done]
     steps = found[here] else panic("a spot has its distance before it's queued")
     for index, direction in Direction.all {
       invariant done < queue.size and queue[done] == here
       invariant is_searched(peach, from, found, queue, done)
+      invariant is_counted(found, queue)
       invariant every i in 0..index { is_dealt_with(peach, found, step(here, Direction.all[i])) }
 
       near = step(here, direction)

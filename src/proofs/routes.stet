@@ -22,6 +22,13 @@ spec fn is_searched(peach: Peach, from: Spot, found: Distances, queue: [Spot], d
     and (every i in 0..done { has_no_way_out(peach, found, queue[i]) })
 }
 
+// No spot is queued twice, so neither the queue nor any distance can outgrow the skin.
+spec fn is_counted(found: Distances, queue: [Spot]) -> Bool {
+  queue.size == found.count(steps => steps is not none) and every spot: Spot {
+    if found[spot] is some(steps) { steps < queue.size }
+  }
+}
+
 proof fn one_more_step(peach: Peach, from: Spot, here: Spot, direction: Direction) {
   require is_reachable(peach, from, here), peach.is_bare(step(here, direction))
   claim is_reachable(peach, from, step(here, direction))
