@@ -158,6 +158,8 @@ pub fn App.tick(edit self) {
 
 // Takes back her last step or planting, or a whole run of waiting.
 pub fn App.undo(edit self) {
+  claim terminates
+  claim never panics
   claim @history.is_prefix_of(old @history) and @puzzle == old @puzzle
   claim if (old @history).last() is some(last) and last is not :wait {
     @history.size == (old @history).size - 1
@@ -168,13 +170,17 @@ pub fn App.undo(edit self) {
   var history = copy @history
   undone = history.pop() else return
   while undone is :wait and history.last() == :wait { _ = history.pop() }
+  proof game.a_prefix_can_be_played(@puzzle.layout, @history, history.size)
   @go_back_to(history)
   if undone is :plant(mold) { @in_hand = mold }
 }
 
 pub fn App.restart(edit self) {
+  claim terminates
+  claim never panics
   claim @history.is_empty() and @puzzle == old @puzzle
 
+  proof game.a_prefix_can_be_played(@puzzle.layout, @history, 0)
   @go_back_to([])
 }
 

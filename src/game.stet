@@ -1,4 +1,6 @@
 // One game: the mite, her spores, and the score.
+part proofs/game
+
 import ./grid { Direction, Spot, area, around, is_step, shares_side, step }
 import ./peach { Mold, Peach, ending, is_plantable, is_planted, toughness }
 import ./routes { distances, is_reachable }
@@ -77,13 +79,16 @@ pub fn Game.new(layout: Layout) -> Game {
 
 // Fails if the game refuses one of the actions.
 pub fn Game.replay(layout: Layout, actions: [Action]) -> Game {
+  claim succeeds == (played(layout, actions) is not none)
   claim if succeeds { played(layout, actions) == result }
   claim if succeeds { result.nest == layout.nest and result.wells == layout.wells }
 
+  proof a_prefix_can_be_played(layout, actions, 0)
   var game = Game.new(layout)
   for index, action in actions {
     invariant played(layout, actions[..index]) == game
 
+    proof a_prefix_can_be_played(layout, actions, index + 1)
     game.act(action)
   }
 
@@ -98,11 +103,17 @@ pub spec fn played(layout: Layout, actions: [Action]) -> Game? {
 
 // The same as `Game.new`, in a form that `played` can call.
 fn started(layout: Layout) -> Game? {
+  claim terminates
+  claim never panics
+
   Game.new(layout) catch _ { none }
 }
 
 // Returns the game after this action, or none if it's refused.
 pub fn Game.after(self, action: Action) -> Game? {
+  claim terminates
+  claim never panics
+
   var game = copy self
   game.act(action) catch _ { return none }
   game
