@@ -98,3 +98,16 @@ fn trail(start: Spot, history: [Action]) -> List<Spot> {
 
   spots
 }
+
+// On these peaches, the solution picks up a second spore before it plants the first.
+test "the solution plants the spore that she's holding, and still reaches every well" {
+  var app = App.new(each(0, 14, 23))
+  app.show_solution()
+  for _ in 0..1000 {
+    (held, moves) = (app.in_hand, app.history.size)
+    app.tick()
+    if app.history.get(moves) is some(:plant(mold)) { expect held == mold }
+  }
+
+  expect app.autoplay is none and app.game.is_over() and app.game.score() == 7
+}
