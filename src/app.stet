@@ -214,6 +214,9 @@ spec fn has_tried(before: App, action: Action, after: App) -> Bool {
 }
 
 fn App.act(edit self, action: Action) {
+  // Whoever is playing, what's planted is the spore that she's holding, whose roads are shown.
+  proved require if action is :plant(mold) { @in_hand == mold }
+
   carried = @game.pouch.size
   @game.act(action) catch reason {
     @refusal = reason
