@@ -147,7 +147,8 @@ pub fn App.stop_autoplay(edit self) {
 
 pub fn App.tick(edit self) {
   if @autoplay == :solving and @puzzle.solution.get(@history.size) is some(action) {
-    @act(action)
+    // Taking a spore in hand gets a tick of its own, so that its roads show before it's planted.
+    if action is :plant(mold) and @in_hand != mold { @choose(mold) } else { @act(action) }
   } else if @autoplay is not none {
     @wait()
     @autoplay = :settling

@@ -149,7 +149,7 @@ test "the round peach shows the same cells as the map, even across its edges" {
   }
 }
 
-// A scout plants each spore before she fetches the next, so it's still in her hand.
+// This plants whichever spore is in her hand, which on peach 1 is always the solution's.
 fn keys_of(actions: [Action]) -> Text {
   var keys = ""
   for action in actions {
