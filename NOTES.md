@@ -4,6 +4,7 @@
 - **Do two colonies of the same mold leave a strip?** The spec says "different colonies" once, and "different molds" and "rival molds" elsewhere. Here they merge, and only different molds leave a strip.
 - **What if rivals claim two neighboring cells on the same turn?** If each took its own, they would touch. Here both cells stay bare, so the strip is two cells wide there.
 - **What if mold reaches the mite?** Here it grows under her as if she weren't there. She can step off it onto a bare cell, but never onto mold.
+- **Should the game pause while the window is too small to show it?** Here the keys still work, unseen, and a peach that's settling goes on. It could ignore every key but `q`.
 
 ## Rules that must always hold
 1. Different molds never touch, even at a corner, so there's always a bare strip between them.
@@ -21,8 +22,10 @@
 - A peach starts with a nest of 3 cells by 3, seven wells, three wild colonies, four bruises and six loose spores. The wells, colonies and spores lie on different cells, outside the nest. Bruises may touch, but never overlap.
 - There are four molds. The wild colonies are of three different ones, and there's a spore of each of the four.
 - The pouch has no limit. A loose spore is lost when mold covers it, but she gets one that's covered on the turn that she reaches it.
+- A spore that she picks up comes into her hand, in place of any that she held. After planting, her hand is empty.
 - A spore can't be planted on mold, a road, a well or the nest, or where a rival touches. She then keeps it.
 - Planting takes no turn, and nor does a move that's refused.
 - Where the mite ends up doesn't affect the score. If mold closes in on her, she can still wait or undo.
-- One undo takes back a step, a planting, or a whole run of waiting. It doesn't take back `R`, `N` or `V`.
+- One undo takes back a step, a planting, or a whole run of waiting. It doesn't take back `R`, `N` or `V`. Undoing a planting puts that spore back in her hand, but undoing a step doesn't bring back the one that she held before it.
+- While the peach plays by itself or the rules are shown, a key only stops that. But Ctrl-C, Ctrl-Z and Ctrl-L always do their usual jobs too, and `q` quits unless the rules are shown.
 - Peaches are numbered from 0 to 4,294,967,295, after which `N` goes back to 0. Nothing is saved.

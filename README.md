@@ -42,7 +42,8 @@ The proofs cover the rules and the state of the interface. They stop short of th
 - Until the peach has settled, she can always wait, step onto a bare cell, or plant a spore from her pouch on skin that no rival touches. All else is refused, and leaves the game as it was. No action can panic.
 - She moves one cell at a time, in the direction that was asked, and never onto mold. Every step or wait grows the molds once.
 - Planting puts that mold on her cell and no other, and takes no turn.
-- A spore keeps its mold. It leaves the ground only when she walks onto it or mold covers it, and leaves the pouch only by being planted. She only holds one that she has.
+- A spore keeps its mold. It leaves the ground only when she walks onto it or mold covers it, and leaves the pouch only by being planted. She only holds one that she has, and only plants the one that she holds.
+- Holding a spore and switching the map leave the game as it was.
 - Undo gives exactly the game from before her last step, planting or run of waiting, and restarting gives the game as it was dealt.
 
 **The score and the forecast**
@@ -52,13 +53,14 @@ The proofs cover the rules and the state of the interface. They stop short of th
 **Dealing**
 - A peach has three colonies, six spores and seven wells, all on different cells outside the nest.
 
-Only growth, settling and the mite's actions in a game are proved to finish without a panic. The other proofs are about the calls that return, so that dealing, finding routes and undo do return is only tested.
+Growth, settling, the mite's actions, the score, the forecasts, undo and restarting are proved to finish without a panic. The other proofs are about the calls that return, so that dealing and playing by itself do return is only tested.
 
 ## What's checked at run time
 Before a peach is dealt, its solution is played, and has to reach all seven wells, while doing nothing has to reach none. It's proved that this check is made on every peach, and that it judges by the rules above. That the search for such a peach ends is only tested. It typically takes about a tenth of a second.
 
 ## What's only tested
-- All that's drawn. Each cell of the map and the counts of wells are compared with a game that waits to the end, at ten chosen moments. Colors aren't tested.
+- All that's drawn. Each cell of the map and the counts of wells are compared with a game that waits to the end, at ten chosen moments.
+- That every mark stands out from its cell, with 16, 256 or all colors. Which color each thing has isn't tested.
 - What each key does, which spore comes into her hand, the reason that's given for a refusal, and playing by itself after Enter or `V`.
 - That the wild colonies are of three different molds, that there's a spore of each of the four, and that the bruises cover as much skin as four should.
 - That a number always gives the same peach.
