@@ -1,6 +1,5 @@
 // A Session runs the view with no terminal. On peach 1, a green spore lies three steps below the
 // nest.
-import arrays
 import colors { ColorSupport }
 import ./grid { Spot, spot_at }
 import ./orchard
@@ -357,8 +356,10 @@ fn luminance(color: tui.Color) -> F64 {
   channels: [u8; 3] = match color {
     :rgb(red, green, blue) => [red, green, blue]
     :numbered(index) if index >= 232 => [8 + 10 * (index - 232); 3]
-    :numbered(index) if index >= 16 =>
-      arrays.map([36, 6, 1], unit => levels[(Int(index) - 16) / unit % 6])
+    :numbered(index) if index >= 16 => {
+      cube = Int(index) - 16
+      [levels[cube / 36], levels[cube / 6 % 6], levels[cube % 6]]
+    }
     else => panic("its shade is up to the terminal")
   }
 
