@@ -43,11 +43,13 @@ test "the next peach has the next number, and the last is followed by the first"
 
 type Command = walk(Direction) | wait | plant | choose(Mold) | undo | restart
 
+type Commands = List<Command> where it.size <= 30
+
 test "whatever she does, the forecast is fresh and every spore is accounted for" (
-  commands: List<Command>,
+  commands: Commands,
 ) {
   var app = holding_green()
-  for command in commands.first_items(30) { obey_and_check(edit app, command) }
+  for command in commands { obey_and_check(edit app, command) }
 }
 
 type FewCommands = List<Command> where it.size <= 8
