@@ -1,9 +1,6 @@
 # Notes
 
 ## Open questions about the spec
-- **Do two colonies of the same mold leave a strip?** The spec says "different colonies" once, and "different molds" and "rival molds" elsewhere. Here they merge, and only different molds leave a strip.
-- **What if rivals claim two neighboring cells on the same turn?** If each took its own, they would touch. Here both cells stay bare, so the strip is two cells wide there.
-- **What if mold reaches the mite?** Here it grows under her as if she weren't there. She can step off it onto a bare cell, but never onto mold.
 - **Should the game pause while the window is too small to show it?** Here the keys still work, unseen, and a peach that's settling goes on. It could ignore every key but `q`.
 
 ## Rules that must always hold
@@ -18,6 +15,9 @@
 ## Other rules
 - The skin is 26 cells by 20. The mite walks, and roads connect, across sides and never across corners. Mold touches and spreads across both.
 - Each turn, bare skin gains 2 wear for each side that mold touches and 1 for each corner, or twice that on a bruise. The mold claims it at 80.
+- Colonies of the same mold merge. Only different molds leave a strip.
+- If rivals claim two neighboring cells on the same turn, both stay bare, so the strip is two cells wide there.
+- Mold grows under the mite as if she weren't there. She can step off it onto a bare cell.
 - A peach has settled when no mold touches any skin that it could take. Skin that roads have sealed off stays bare, and can be walked on.
 - A peach starts with a nest of 3 cells by 3, seven wells, three wild colonies, four bruises and six loose spores. The wells, colonies and spores lie on different cells, outside the nest. Bruises may touch, but never overlap.
 - There are four molds. The wild colonies are of three different ones, and there's a spore of each of the four.
