@@ -39,6 +39,21 @@ test "Ctrl-C works while the solution plays, and while the rules are shown" {
   expect main() == 130
 }
 
+fn resize_after(time: Duration, columns: Int, rows: Int) {
+  Terminal.after(time, columns, rows)
+  Signals.after(time, :winch)
+}
+
+test "q quits in a small window, even if the rules were open" {
+  run_as_written()
+  Env.arguments = ["77"]
+  Stdin.after(1s, "?")
+  resize_after(2s, 60, 20)
+  Stdin.after(3s, "q")
+  Stdin.after(4s, "\x03")  // This ends it if the q didn't.
+  expect main() == 0 and Terminal.mode is :normal
+}
+
 test "the terminal is put back after SIGTERM" {
   run_as_written()  // If the signal were lost, the program would rightly keep running.
   Signals.after(1s, :term)

@@ -290,6 +290,81 @@ test "any keys can be typed in a window of any size" (choices: List<u8>, width: 
   expect press(edit app, "xR").contains("No. 1, turn 0")
 }
 
+// Peach 77 in a window that stays open, so that it can be resized while timers are running.
+type Window { app: App, session: ui.Session }
+
+fn Window.new(size: (Int, Int) = (80, 24)) -> Window {
+  Window { app: App.new(77), session: ui.Session.new(size) }
+}
+
+fn Window.frame(edit self) -> tui.Frame {
+  @session.render((edit provider) => with ui.View = edit provider { show(edit @app) })
+}
+
+fn Window.press(edit self, keys: Str) -> Text {
+  @session.send_keys(keys)
+  @frame().text()
+}
+
+// Like `ui.run`, this draws as soon as the size changes.
+fn Window.resize(edit self, size: (Int, Int)) -> Text {
+  @session.resize(size)
+  @frame().text()
+}
+
+// Whatever plays by itself takes one step in each beat.
+const beat = 180ms
+
+fn Window.wait(edit self, time: Duration) {
+  for _ in 0..time.ms() / beat.ms() {
+    @session.advance(beat)
+    _ = @frame()
+  }
+}
+
+fn only_asks_for_room(text: Str) -> Bool {
+  text.words().list().join(" ")
+    == "The peach needs 80 columns and 24 rows. Enlarge the window, or press q to quit."
+}
+
+test "keys that are typed in a narrow window don't change the game" {
+  var window = Window.new()
+  before = window.press("sss")
+  expect only_asks_for_room(window.resize((79, 24)))
+  for key in "NRVud.m\r?".chars { expect only_asks_for_room(window.press("{key}")) }
+  expect window.resize((80, 24)) == before and before.contains("No. 77, turn 3")
+  expect window.press("u").contains("No. 77, turn 2")
+}
+
+test "a game that starts in a short window waits for room" {
+  var window = Window.new((80, 23))
+  _ = window.press("sss")
+  expect window.resize((80, 24)).contains("No. 77, turn 0")
+  expect window.app.game.mite == window.app.game.nest
+}
+
+test "what plays by itself stands still in a small window, and then goes on" {
+  (key, last_turn, wells) = each(("\r", 218, 0), ("V", 157, 7))
+  var window = Window.new()
+  _ = window.press(key)
+  window.wait(1s)
+  _ = window.resize((60, 20))
+  window.wait(10s)
+  _ = window.press("s")
+  expect window.resize((80, 24)).contains("No. 77, turn 5")
+  window.wait(60s)
+  text = window.frame().text()
+  expect text.contains("No. 77, turn {last_turn}") and text.contains("reach {wells} of 7 wells")
+}
+
+test "a small window hides the rules until there's room again" {
+  var window = Window.new()
+  before = window.press("?")
+  expect only_asks_for_room(window.resize((60, 20)))
+  _ = window.press("s")
+  expect window.resize((80, 24)) == before and before.contains("Molds are taking over")
+}
+
 // Returns the style that a terminal with this palette is sent for a run of text.
 fn style_on(palette: ColorSupport, run: tui.Run) -> tui.Style {
   sent = tui.format_runs([run], palette)
