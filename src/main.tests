@@ -54,6 +54,23 @@ test "q quits in a small window, even if the rules were open" {
   expect main() == 0 and Terminal.mode is :normal
 }
 
+test "Ctrl-C works in a small window" {
+  run_as_written()
+  Stdin.after(1s, each(".", "V", "?"))
+  resize_after(2s, 60, 20)
+  Stdin.after(3s, "\x03")
+  expect main() == 130 and Terminal.mode is :normal
+}
+
+test "Ctrl-L and Ctrl-Z draw the request for room again" {
+  run_as_written()
+  (key, times) = each(("s", 1), ("\x0c", 2), ("\x1a", 2))
+  Terminal.columns = 79
+  Stdin.after(1s, key)
+  Stdin.after(2s, "q")
+  expect main() == 0 and Stdout.out.utf8_lossy().count("Enlarge") == times
+}
+
 test "the terminal is put back after SIGTERM" {
   run_as_written()  // If the signal were lost, the program would rightly keep running.
   Signals.after(1s, :term)

@@ -365,6 +365,80 @@ test "a small window hides the rules until there's room again" {
   expect window.resize((80, 24)) == before and before.contains("Molds are taking over")
 }
 
+// She's holding a spore, and then the keys open the rules, start it playing by itself, or neither.
+test "in a small window, q quits, and no other key but Ctrl-C does anything" {
+  var start = Window.new()
+  before = start.press("sss" + each("", "?", "\r", "V"))
+  var window = copy start
+  _ = window.resize(each((79, 24), (80, 23)))
+  var keys = List.filled_by(128, byte => "{Char(u8(byte))}")
+  for job in [Job.settle, :undo] + Direction.all.map(direction => Job.walk(direction)) {
+    keys.extend(keys_sent_for(job))
+  }
+
+  for key in keys {
+    if key is "q" | "\x03" { continue }
+    expect only_asks_for_room(window.press(key))
+    expect window.app == start.app and not window.session.has_quit()
+  }
+
+  var enlarged = copy window
+  expect enlarged.resize((80, 24)) == before
+  _ = window.press("q")
+  expect window.session.has_quit()
+}
+
+type Stroke = step | turn | hold | plant | wait | undo | map | rules | settle | solve | restart
+
+table key_for(stroke: Stroke) -> Str {
+  :step    => "s"
+  :turn    => "d"
+  :hold    => "1"
+  :plant   => " "
+  :wait    => "."
+  :undo    => "u"
+  :map     => "m"
+  :rules   => "?"
+  :settle  => "\r"
+  :solve   => "V"
+  :restart => "R"
+}
+
+type SmallSize = (u8, u8) where it.0 < 80 or it.1 < 24
+type Beats = Int where 0 <= it <= 3
+
+// A key and the time after it, and then a spell in a small window, with a key and a time of its
+// own.
+data Round { seen: Stroke, beats: Beats, size: SmallSize, unseen: Stroke, paused_beats: Beats }
+type Rounds = List<Round> where it.size <= 8
+
+test "a game goes just as it would if the window had never been small" (rounds: Rounds) {
+  var steady = Window.new()
+  _ = steady.press("ssddd")
+  var shrunk = copy steady
+  for round in rounds {
+    expect shrunk.press(key_for(round.seen)) == steady.press(key_for(round.seen))
+    shrunk.wait(beat * round.beats)
+    steady.wait(beat * round.beats)
+
+    _ = shrunk.resize((round.size.0, round.size.1))
+    _ = shrunk.press(key_for(round.unseen))
+    shrunk.wait(beat * round.paused_beats)
+    expect shrunk.app == steady.app
+
+    _ = shrunk.resize((80, 24))
+    expect shrunk.app == steady.app and shrunk.frame().runs() == steady.frame().runs()
+  }
+}
+
+test "q quits however small the window is" {
+  var window = Window.new()
+  _ = window.press("?")
+  _ = window.resize(each((0, 0), (1, 1), (200, 1), (1, 200)))
+  _ = window.press("q")
+  expect window.session.has_quit()
+}
+
 // Returns the style that a terminal with this palette is sent for a run of text.
 fn style_on(palette: ColorSupport, run: tui.Run) -> tui.Style {
   sent = tui.format_runs([run], palette)
