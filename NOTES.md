@@ -1,7 +1,7 @@
 # Notes
 
 ## Open questions about the spec
-- **Should the game pause while the window is too small to show it?** Here the keys still work, unseen, and a peach that's settling goes on. It could ignore every key but `q`.
+None.
 
 ## Rules that must always hold
 1. Different molds never touch, even at a corner, so there's always a bare strip between them.
@@ -11,6 +11,7 @@
 5. Every peach settles in the end.
 6. My score is exactly the number of wells that can be reached from the nest.
 7. Every peach that I'm dealt can be won in full.
+8. While the window is too small, nothing changes my game.
 
 ## Other rules
 - The skin is 26 cells by 20. The mite walks, and roads connect, across sides and never across corners. Mold touches and spreads across both.
@@ -28,4 +29,5 @@
 - Where the mite ends up doesn't affect the score. If mold closes in on her, she can still wait or undo.
 - One undo takes back a step, a planting, or a whole run of waiting. It doesn't take back `R`, `N` or `V`. Undoing a planting puts that spore back in her hand, but undoing a step doesn't bring back the one that she held before it.
 - While the peach plays by itself or the rules are shown, a key only stops that. But Ctrl-C, Ctrl-Z and Ctrl-L always do their usual jobs too, and `q` quits unless the rules are shown.
+- A window with fewer than 80 columns or 24 rows shows only a request for room, even if the rules were open. There `q` quits, and Ctrl-C, Ctrl-Z and Ctrl-L do their usual jobs and no more. Every other key is dropped. With room again, all is as it was left, and what was playing by itself goes on.
 - Peaches are numbered from 0 to 4,294,967,295, after which `N` goes back to 0. Nothing is saved.

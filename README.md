@@ -6,7 +6,7 @@ A puzzle game for the terminal. Molds are overgrowing a peach, and the mite who 
     tmp/main        # plays a random peach
     tmp/main 77     # plays peach number 77
 
-It needs 80 columns and 24 rows. It looks best in color, and works without.
+It needs 80 columns and 24 rows, and pauses while the window is smaller. It looks best in color, and works without.
 
 ## How to play
 The molds grow with every step, and twice as fast on a bruise. The skin wraps around in both directions.
@@ -62,5 +62,6 @@ Before a peach is dealt, its solution is played, and has to reach all seven well
 - All that's drawn. Each cell of the map and the counts of wells are compared with a game that waits to the end, at ten chosen moments.
 - That every mark stands out from its cell, with 16, 256 or all colors. Which color each thing has isn't tested.
 - What each key does, which spore comes into her hand, the reason that's given for a refusal, and playing by itself after Enter or `V`.
+- That a small window pauses the game. Games that are interrupted at random are compared with ones that aren't.
 - That the wild colonies are of three different molds, that there's a spore of each of the four, and that the bruises cover as much skin as four should.
 - That a number always gives the same peach.

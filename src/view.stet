@@ -26,19 +26,24 @@ const key_summary = """
 // This runs again after every key or timer, so change the state only inside a handler, such as
 // `if ui.is_pressed(…)` or `if ui.every(…)`.
 pub fn show(edit app: App) {
-  run_autoplay(edit app)
-  handle_keys(edit app)
   ui.with_size((width, height) => {
+    // Keys and timers only count while the view asks for them, so a small window pauses the game.
     if width < columns or height < rows {
-      ui.text(
-        "The peach needs {columns} columns and {rows} rows. Enlarge the window, or press q to quit."
-      )
+      ask_for_room()
     } else {
+      run_autoplay(edit app)
+      handle_keys(edit app)
       ui.column(padding: ((width - columns) / 2, (height - rows) / 2), () => screen(app))
+      if app.shows_rules { rules_dialog(edit app) }
     }
   })
+}
 
-  if app.shows_rules { rules_dialog(edit app) }
+fn ask_for_room() {
+  ui.text(
+    "The peach needs {columns} columns and {rows} rows. Enlarge the window, or press q to quit."
+  )
+  if ui.is_pressed(:char('q')) { ui.quit() }
 }
 
 fn rules_dialog(edit app: App) {

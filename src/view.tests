@@ -287,6 +287,12 @@ test "any keys can be typed in a window of any size" (choices: List<u8>, width: 
   var app = App.new(1), typed = ""
   for choice in choices.first_items(40) { typed.push(keys[choice % keys.size]) }
   _ = press(edit app, typed, size: (width, height))
+
+  // A small window drops them, so they're also typed in one that has room.
+  if width < 80 or height < 24 {
+    _ = press(edit app, typed, size: (max(width, 80), max(height, 24)))
+  }
+
   expect press(edit app, "xR").contains("No. 1, turn 0")
 }
 
@@ -368,7 +374,7 @@ test "a small window hides the rules until there's room again" {
 // She's holding a spore, and then the keys open the rules, start it playing by itself, or neither.
 test "in a small window, q quits, and no other key but Ctrl-C does anything" {
   var start = Window.new()
-  before = start.press("sss" + each("", "?", "\r", "V"))
+  before = start.press("ssddd" + each("", "?", "\r", "V"))
   var window = copy start
   _ = window.resize(each((79, 24), (80, 23)))
   var keys = List.filled_by(128, byte => "{Char(u8(byte))}")
@@ -377,15 +383,14 @@ test "in a small window, q quits, and no other key but Ctrl-C does anything" {
   }
 
   for key in keys {
-    if key is "q" | "\x03" { continue }
-    expect only_asks_for_room(window.press(key))
-    expect window.app == start.app and not window.session.has_quit()
-  }
+    var typed = copy window
+    expect only_asks_for_room(typed.press(key)) and typed.app == start.app
+    expect typed.session.has_quit() == (key is "q" | "\x03")
 
-  var enlarged = copy window
-  expect enlarged.resize((80, 24)) == before
-  _ = window.press("q")
-  expect window.session.has_quit()
+    // After Ctrl-Z, a Session waits for `ui.run` to suspend it, so main.tests goes on from there.
+    if key is "q" | "\x03" | "\x1a" { continue }
+    expect typed.resize((80, 24)) == before and typed.app == start.app
+  }
 }
 
 type Stroke = step | turn | hold | plant | wait | undo | map | rules | settle | solve | restart

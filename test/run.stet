@@ -15,6 +15,11 @@ fn wait_for(terminal: net.Conn, edit screen: tui.Pane, text: Str) {
   }
 }
 
+fn resize(terminal: net.Conn, edit screen: tui.Pane, columns: tui.Dimension) {
+  screen.resize(columns, 24)
+  if Exec.resize(terminal, 24, columns) is not :done { panic("it can't be resized") }
+}
+
 fn main() {
   program = settings.program("PROGRAM") else panic("PROGRAM isn't set")
   options = exec.Start {
@@ -31,6 +36,17 @@ fn main() {
   wait_for(terminal, edit screen, "No. 1, turn 0")
   terminal.add("sss".bytes)
   wait_for(terminal, edit screen, "Space plants the green spore")
+
+  // This N would deal another peach if the narrow window didn't drop it. Ctrl-L draws the request
+  // again, which shows that the N has been read.
+  resize(terminal, edit screen, 79)
+  wait_for(terminal, edit screen, "Enlarge the window")
+  screen = tui.Pane.new(79, 24, 0)
+  terminal.add("N\x0c".bytes)
+  wait_for(terminal, edit screen, "Enlarge the window")
+  resize(terminal, edit screen, 80)
+  wait_for(terminal, edit screen, "No. 1, turn 3")
+
   terminal.add(" \r".bytes)
   wait_for(terminal, edit screen, "Her roads reach 1 of 7 wells")
   terminal.add("q".bytes)
