@@ -444,6 +444,50 @@ test "q quits however small the window is" {
   expect window.session.has_quit()
 }
 
+// Returns the text that's beside the peach, a line for each row.
+fn sidebar_of(text: Str) -> List<Text> {
+  text.lines()[..board.rows].map(line => {
+    var rest = ""
+    for letter in line.pad_end(80).char_list()[board.columns..] { rest.push_char(letter) }
+    rest.trim()
+  })
+}
+
+test "the first screen says which mold each spore grows, with no need for color" {
+  var window = Window.new()
+  pair = each("*1 grows %%", "*2 grows &&", "*3 grows @@", "*4 grows XX")
+  expect sidebar_of(window.press("")).any(line => line.contains(pair))
+}
+
+const fills_the_pouch = "aaaassdddddddssssdddwwwwwwwwww"
+
+test "the whole sidebar fits in 80 by 24 with a full pouch" {
+  var window = Window.new()
+  expect sidebar_of(window.press(fills_the_pouch)).filter(line => not line.is_empty()) == [
+    "MITE ON A PEACH",
+    "No. 77, turn 30",
+    "Wells: 0 of 7",
+    "if she plants no more",
+    "Pouch    if planted here",
+    "*1 blue x1       4 wells",
+    "*2 green x1      4 wells",
+    "*3 violet x1     2 wells",
+    "*4 gray x1       0 wells",
+    "}\{ mite   ## nest",
+    "<> well   () missed well",
+    ":: road   .  cut off",
+    "%% mold   ~  bruise",
+    "*1 grows %%  *2 grows &&",
+    "*3 grows @@  *4 grows XX",
+    "arrows walk  space plant",
+    "1-4 hold     . wait",
+    "u undo       enter settle",
+    "m map        ? rules",
+    "R restart    N next peach",
+    "V solution   q quit",
+  ]
+}
+
 // Returns the style that a terminal with this palette is sent for a run of text.
 fn style_on(palette: ColorSupport, run: tui.Run) -> tui.Style {
   sent = tui.format_runs([run], palette)
