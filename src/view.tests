@@ -488,6 +488,58 @@ test "the whole sidebar fits in 80 by 24 with a full pouch" {
   ]
 }
 
+// Returns the two marks that start here, in the style of the first.
+fn cell_at(frame: tui.Frame, column: Int, row: Int) -> tui.Run {
+  letters = frame.runs()[row].flat_map(run => run.text.char_list().map(c => (c, run.style)))
+  tui.Run { text: "{letters[column].0}{letters[column + 1].0}", style: letters[column].1 }
+}
+
+fn cell_on_map(frame: tui.Frame, spot: Spot) -> tui.Run {
+  cell_at(frame, 1 + 2 * (spot % 26), 1 + spot / 26)
+}
+
+// How a mold's spore and its colony look.
+data Looks { spore: tui.Run, colony: tui.Run }
+
+// Reads them from the sidebar, as a player would.
+fn paired_in(frame: tui.Frame, mold: Mold) -> Looks? {
+  for row, line in frame.text().lines() {
+    (left, some(_)) = line.cut_text("*{Int(mold) + 1} grows ") else continue
+    column = left.char_count()
+    return Looks { spore: cell_at(frame, column, row), colony: cell_at(frame, column + 9, row) }
+  }
+
+  none
+}
+
+// That a spore grows its own mold is proved, so this only has to compare the sidebar with the map.
+test "the sidebar always pairs each spore with its colony, just as they look on the map" (
+  number: u32,
+  moves: u8,
+  waits: u8,
+) {
+  var window = Window { app: App.new(number), session: ui.Session.new((80, 24)) }
+  solution = orchard.pick(number).solution
+  _ = window.press(keys_of(solution[..moves % (solution.size + 1)]) + ".".repeat(waits))
+  round = window.frame()
+  _ = window.press("m")
+  (flat, game) = (window.frame(), window.app.game)
+  expect Mold.all.all(mold => paired_in(flat, mold) is not none)
+
+  pairs = Mold.all.filter_map(mold => paired_in(flat, mold))
+  expect pairs == Mold.all.filter_map(mold => paired_in(round, mold))
+  expect Set.of(pairs.map(pair => pair.colony.text)).size == 4
+  for spore in game.spores {
+    expect cell_on_map(flat, spore.spot) == pairs[Int(spore.mold)].spore
+  }
+
+  for spot in 0..grid.area {
+    if spot != game.mite and game.peach.cells[spot] is :mold(mold) {
+      expect cell_on_map(flat, spot) == pairs[Int(mold)].colony
+    }
+  }
+}
+
 // Returns the style that a terminal with this palette is sent for a run of text.
 fn style_on(palette: ColorSupport, run: tui.Run) -> tui.Style {
   sent = tui.format_runs([run], palette)
