@@ -12,6 +12,7 @@ None.
 6. My score is exactly the number of wells that can be reached from the nest.
 7. Every peach that I'm dealt can be won in full.
 8. While the window is too small, nothing changes my game.
+9. With or without color, the screen tells me truly which mold each spore grows.
 
 ## Other rules
 - The skin is 26 cells by 20. The mite walks, and roads connect, across sides and never across corners. Mold touches and spreads across both.
@@ -30,4 +31,5 @@ None.
 - One undo takes back a step, a planting, or a whole run of waiting. It doesn't take back `R`, `N` or `V`. Undoing a planting puts that spore back in her hand, but undoing a step doesn't bring back the one that she held before it.
 - While the peach plays by itself or the rules are shown, a key only stops that. But Ctrl-C, Ctrl-Z and Ctrl-L always do their usual jobs too, and `q` quits unless the rules are shown.
 - A window with fewer than 80 columns or 24 rows shows only a request for room, even if the rules were open. There `q` quits, and Ctrl-C, Ctrl-Z and Ctrl-L do their usual jobs and no more. Every other key is dropped. With room again, all is as it was left, and what was playing by itself goes on.
+- All that's in the sidebar fits in 80 by 24, even with a full pouch.
 - Peaches are numbered from 0 to 4,294,967,295, after which `N` goes back to 0. Nothing is saved.

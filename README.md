@@ -9,7 +9,7 @@ A puzzle game for the terminal. Molds are overgrowing a peach, and the mite who 
 It needs 80 columns and 24 rows, and pauses while the window is smaller. It looks best in color, and works without.
 
 ## How to play
-The molds grow with every step, and twice as fast on a bruise. The skin wraps around in both directions.
+The molds grow with every step, and twice as fast on a bruise. The skin wraps around in both directions. The sidebar always shows which mold each of the four spores grows, as in `*2 grows &&`.
 
 Dots show where the roads will end up: `::` if they'll join the nest, and `.` if they won't. A well is `<>` if it will be reached, and `()` if it will be missed. While she holds a spore, all of these show what planting it on that spot would do, so walk about and watch the roads shift. But each step gives the other molds more ground.
 
@@ -60,6 +60,7 @@ Before a peach is dealt, its solution is played, and has to reach all seven well
 
 ## What's only tested
 - All that's drawn. Each cell of the map and the counts of wells are compared with a game that waits to the end, at ten chosen moments.
+- That the sidebar pairs each spore with its colony, in the marks and colors that they have on the map, and that it all fits with a full pouch.
 - That every mark stands out from its cell, with 16, 256 or all colors. Which color each thing has isn't tested.
 - What each key does, which spore comes into her hand, the reason that's given for a refusal, and playing by itself after Enter or `V`.
 - That a small window pauses the game. Games that are interrupted at random are compared with ones that aren't.

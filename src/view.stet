@@ -123,6 +123,7 @@ fn screen(app: App) {
   ui.label(" {help.advice(app)}", style: bold)
 }
 
+// With a full pouch, this takes every row that's beside the peach.
 fn sidebar(app: App) {
   ui.label("MITE ON A PEACH", style: bold)
   ui.label("No. {app.number}, turn {app.game.turn}", style: dim)
@@ -133,7 +134,7 @@ fn sidebar(app: App) {
   pouch(app)
   ui.spacer()
   legend()
-  ui.label("")
+  what_spores_grow()
   ui.text(key_summary, style: dim)
 }
 
@@ -174,11 +175,20 @@ fn legend() {
   }
 }
 
+fn what_spores_grow() {
+  for molds in Mold.all.chunks(2) {
+    ui.row(gap: 2, () => {
+      for mold in molds {
+        runs = [run_of(tiles.spore(mold)), tui.Run { text: " grows " }, run_of(tiles.colony(mold))]
+        ui.styled_text(runs, wraps: false)
+      }
+    })
+  }
+}
+
+fn run_of(tile: Tile) -> tui.Run { tui.Run { text: tile.marks, style: tile.style() } }
+
 fn beside(tile: Tile, text: Str, style: tui.Style = tui.Style {}) {
-  runs = [
-    tui.Run { text: tile.marks, style: tile.style() },
-    tui.Run { text: " " },
-    tui.Run { text, style },
-  ]
+  runs = [run_of(tile), tui.Run { text: " " }, tui.Run { text, style }]
   ui.styled_text(runs, wraps: false)
 }
