@@ -1,7 +1,7 @@
 # Notes
 
 ## Open questions about the spec
-None.
+- **Should a spore's tint be nearest to its own colony's with 256 colors too?** The rule asks that only with all colors. With 256, the blue spore rounds to a shade that's nearer to violet mold, and the green one to gray. The sidebar's pairs still say which is which.
 
 ## Rules that must always hold
 1. Different molds never touch, even at a corner, so there's always a bare strip between them.
@@ -31,5 +31,6 @@ None.
 - One undo takes back a step, a planting, or a whole run of waiting. It doesn't take back `R`, `N` or `V`. Undoing a planting puts that spore back in her hand, but undoing a step doesn't bring back the one that she held before it.
 - While the peach plays by itself or the rules are shown, a key only stops that. But Ctrl-C, Ctrl-Z and Ctrl-L always do their usual jobs too, and `q` quits unless the rules are shown.
 - A window with fewer than 80 columns or 24 rows shows only a request for room, even if the rules were open. There `q` quits, and Ctrl-C, Ctrl-Z and Ctrl-L do their usual jobs and no more. Every other key is dropped. With room again, all is as it was left, and what was playing by itself goes on.
+- On the flat map and in the sidebar, the four molds have four different colors, with 16, 256 or all colors. With all colors, a spore's is nearer to its own colony's than to any rival's.
 - All that's in the sidebar fits in 80 by 24, even with a full pouch.
 - Peaches are numbered from 0 to 4,294,967,295, after which `N` goes back to 0. Nothing is saved.

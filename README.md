@@ -61,7 +61,8 @@ Before a peach is dealt, its solution is played, and has to reach all seven well
 ## What's only tested
 - All that's drawn. Each cell of the map and the counts of wells are compared with a game that waits to the end, at ten chosen moments.
 - That the sidebar pairs each spore with its colony, in the marks and colors that they have on the map, and that it all fits with a full pouch.
-- That every mark stands out from its cell, with 16, 256 or all colors. Which color each thing has isn't tested.
+- That every mark stands out from its cell, with 16, 256 or all colors.
+- That the four molds have different colors in each of those palettes, on the flat map and in the sidebar, and that with all colors a spore's is nearest to its own colony's. Which color each thing has isn't tested beyond that.
 - What each key does, which spore comes into her hand, the reason that's given for a refusal, and playing by itself after Enter or `V`.
 - That a small window pauses the game. Games that are interrupted at random are compared with ones that aren't.
 - That the wild colonies are of three different molds, that there's a spore of each of the four, and that the bruises cover as much skin as four should.

@@ -602,8 +602,13 @@ fn contrast(style: tui.Style) -> F64 {
 }
 
 fn luminance(color: tui.Color) -> F64 {
+  light = channels_of(color).map(channel => colors.srgb_to_linear(F64(channel) / 255.0))
+  0.2126 * light[0] + 0.7152 * light[1] + 0.0722 * light[2]
+}
+
+fn channels_of(color: tui.Color) -> [u8; 3] {
   levels: [u8; 6] = [0, 95, 135, 175, 215, 255]
-  channels: [u8; 3] = match color {
+  match color {
     :rgb(red, green, blue) => [red, green, blue]
     :numbered(index) if index >= 232 => [8 + 10 * (index - 232); 3]
     :numbered(index) if index >= 16 => {
@@ -612,9 +617,6 @@ fn luminance(color: tui.Color) -> F64 {
     }
     else => panic("its shade is up to the terminal")
   }
-
-  light = channels.map(channel => colors.srgb_to_linear(F64(channel) / 255.0))
-  0.2126 * light[0] + 0.7152 * light[1] + 0.0722 * light[2]
 }
 
 test "the nest can be seen in the shadow at the peach's rim" {
@@ -622,4 +624,51 @@ test "the nest can be seen in the shadow at the peach's rim" {
   _ = press(edit app, "wwwwwwaaaaaaaa")
   runs = runs_of(edit app).filter(run => run.text.contains("#"))
   expect runs.size > 1 and runs.all(run => contrast(run.style) >= 1.5)
+}
+
+// Reads them from a loose spore and a colony on the flat map.
+fn found_on_map(frame: tui.Frame, game: Game, mold: Mold) -> Looks? {
+  spore = try game.spores.first_where(loose => loose.mold == mold)
+  colony = try game.peach.cells.find(:mold(mold))
+  Looks { spore: cell_on_map(frame, spore.spot), colony: cell_on_map(frame, colony) }
+}
+
+test "the molds have four colors in every palette, and a spore's is nearest to its own colony's" {
+  var window = Window.new()
+  _ = window.press("mssddd s")
+  frame = window.frame()
+  molds = each(
+    Mold.all.filter_map(mold => found_on_map(frame, window.app.game, mold)),
+    Mold.all.filter_map(mold => paired_in(frame, mold)),
+  )
+  expect molds.map(looks => looks.spore.text + looks.colony.text)
+    == ["*1%%", "*2&&", "*3@@", "*4XX"]
+
+  for own in molds {
+    for rival in molds.filter(looks => looks != own) {
+      for palette in [ColorSupport.ansi16, :ansi256, :true_color] {
+        expect style_on(palette, own.colony).background
+          != style_on(palette, rival.colony).background
+        expect style_on(palette, own.spore).background != style_on(palette, rival.spore).background
+      }
+
+      expect background_gap(own.spore, own.colony) < background_gap(own.spore, rival.colony)
+    }
+  }
+}
+
+// The square of the distance between two backgrounds, on a terminal with all colors.
+fn background_gap(one: tui.Run, other: tui.Run) -> Int {
+  (first, second) = (style_on(:true_color, one), style_on(:true_color, other))
+  (from, to) = (channels_of(first.background), channels_of(second.background))
+  [0, 1, 2].sum(channel => (Int(from[channel]) - to[channel]).pow(2))
+}
+
+test "a spore in the pouch has the color that the sidebar pairs with its colony" {
+  var window = Window.new()
+  lines = window.press(fills_the_pouch).lines()
+  mold = each(Mold.all)
+  row = lines.find_where(line => line.contains("{mold.name} x1")) else panic("no row")
+  frame = window.frame()
+  expect paired_in(frame, mold)?.spore == cell_at(frame, board.columns + 1, row)
 }
