@@ -2,6 +2,7 @@
 import sockets { FakeSignals }
 import system { FakeEnv, FakeLog, FakeStdin, FakeStdout }
 import unix { FakeTerminal }
+import extra/tui
 
 with Env = FakeEnv.new(),
   Log = FakeLog.new(),
@@ -24,6 +25,22 @@ test "it plays the peach whose number is given" {
   Env.arguments = ["77"]
   Stdin.after(1s, "q")
   expect main() == 0 and Stdout.out.contains("No. 77, turn 0")
+}
+
+test "with NO_COLOR, the first screen says which mold each spore grows" {
+  run_as_written()
+  Env.arguments = ["77"]
+  Env.vars["NO_COLOR"] = "1"
+  Stdin.after(1s, "q")
+  expect main() == 0
+
+  // Play the output on a terminal emulator, up to where the program leaves its screen.
+  var pane = tui.Pane.new(80, 24, 0)
+  _ = pane.push(Stdout.out.cut_bytes("\x1b[?1049l").0)
+  frame = pane.frame(0)
+  expect frame.runs().all(row => row.all(run => run.style.background == :usual))
+  expect frame.text().contains("*1 grows %%  *2 grows &&")
+  expect frame.text().contains("*3 grows @@  *4 grows XX")
 }
 
 test "Ctrl-C isn't a success" {
