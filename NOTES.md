@@ -1,7 +1,7 @@
 # Notes
 
 ## Open questions about the spec
-- **Should a spore's tint be nearest to its own colony's with 256 colors too?** The rule asks that only with all colors. With 256, the blue spore rounds to a shade that's nearer to violet mold, and the green one to gray. The sidebar's pairs still say which is which.
+None.
 
 ## Rules that must always hold
 1. Different molds never touch, even at a corner, so there's always a bare strip between them.
@@ -13,6 +13,10 @@
 7. Every peach that I'm dealt can be won in full.
 8. While the window is too small, nothing changes my game.
 9. With or without color, the screen tells me truly which mold each spore grows.
+10. A peach's best is the true result of a game that I played myself, and it never gets worse.
+11. A game that I come back to is exactly the one that I left.
+12. Every number deals the same peach as before, and it plays out the same.
+13. Being killed never damages the notebook, and what couldn't be read is never overwritten.
 
 ## Other rules
 - The skin is 26 cells by 20. The mite walks, and roads connect, across sides and never across corners. Mold touches and spreads across both.
@@ -28,9 +32,28 @@
 - A spore can't be planted on mold, a road, a well or the nest, or where a rival touches. She then keeps it.
 - Planting takes no turn, and nor does a move that's refused.
 - Where the mite ends up doesn't affect the score. If mold closes in on her, she can still wait or undo.
-- One undo takes back a step, a planting, or a whole run of waiting. It doesn't take back `R`, `N` or `V`. Undoing a planting puts that spore back in her hand, but undoing a step doesn't bring back the one that she held before it.
+- One undo takes back a step, a planting, or a whole run of waiting. It doesn't take back `R`, `N`, `V` or `B`. Undoing a planting puts that spore back in her hand, but undoing a step doesn't bring back the one that she held before it.
 - While the peach plays by itself or the rules are shown, a key only stops that. But Ctrl-C, Ctrl-Z and Ctrl-L always do their usual jobs too, and `q` quits unless the rules are shown.
-- A window with fewer than 80 columns or 24 rows shows only a request for room, even if the rules were open. There `q` quits, and Ctrl-C, Ctrl-Z and Ctrl-L do their usual jobs and no more. Every other key is dropped. With room again, all is as it was left, and what was playing by itself goes on.
-- On the flat map and in the sidebar, the four molds have four different colors, with 16, 256 or all colors. With all colors, a spore's is nearer to its own colony's than to any rival's.
+- A window with fewer than 80 columns or 24 rows shows only a request for room, even if the rules or the list were open. There `q` quits, and Ctrl-C, Ctrl-Z and Ctrl-L do their usual jobs and no more. Every other key is dropped. With room again, all is as it was left, and what was playing by itself goes on.
+- On the flat map and in the sidebar, the four molds have four different colors, with 16, 256 or all colors. With all colors, a spore's is nearer to its own colony's than to any rival's. With 256 it needn't be.
 - All that's in the sidebar fits in 80 by 24, even with a full pouch.
-- Peaches are numbered from 0 to 4,294,967,295, after which `N` goes back to 0. Nothing is saved.
+- Peaches are numbered from 0 to 4,294,967,295, after which `N` goes back to 0.
+
+### Games in the notebook
+- A peach enters the notebook with the first step or wait on it, whoever makes it, and from then on keeps its latest game, even one that's back at turn 0.
+- A game changes when its moves do, or the spore in her hand, or whether it counts. Opening a peach, switching the map and a key that's refused don't change it.
+- A game comes back with the same spore in her hand and all of its undo, and with nothing playing by itself.
+- `q`, Ctrl-C, Ctrl-Z and changing peaches lose nothing. Being killed loses the last second of play at most.
+- Two windows lose none of each other's bests, or games on other peaches. On the same peach, the game that changed last is kept. A window shows the other's bests as they're set, but only takes up its game on opening that peach.
+
+### Bests
+- A result is a settled game's wells, its number of plantings, and the turn of its last planting, or 0. More wells is better, then fewer plantings, then the earlier turn. A tie keeps the old best. A peach's first result is a best, even with no wells.
+- From `V` until `R` or `B`, a game sets no best, whatever else I do. That holds even if I leave before the solution's first step, though the peach isn't listed then.
+- With no best, `B` only says so, and a game that didn't count still doesn't.
+
+### The list
+- It shows the notebook as it was when `p` was pressed, beginning with the game that changed last. The choice stops at the first row and the last.
+
+### Trouble
+- If the notebook can't be read or written, play goes on, and its games and bests last until I quit. Saving is tried again all the while, and once it works, nothing is lost and nothing more is said.
+- If a kept game or best isn't one that the rules give, that's found when its peach is opened. The peach then starts afresh, and isn't saved. Other peaches still are.
