@@ -4,6 +4,7 @@ import ./game { Action, Game, Refusal, is_allowed, played }
 import ./grid { Direction }
 import ./orchard { Puzzle }
 import ./peach { Mold }
+import ./results { Finished, is_kept_or_beaten, is_true }
 
 // The forecasts for one moment of a game, which are too slow to work out for every frame.
 pub data Outlook {
@@ -41,6 +42,8 @@ pub type App {
   pub readonly autoplay: Autoplay? = none,
   pub readonly in_hand: Mold? = none,     // the spore that she's ready to plant
   pub readonly refusal: Refusal? = none,  // why the last key did nothing
+  pub readonly best: Finished? = none,
+  pub readonly is_new_best: Bool = false,  // whether her last move set it
 }
   // She plays the peach that was dealt for this number, so all that `pick` claims is true of it.
   claim @puzzle == orchard.pick(@number)
@@ -56,6 +59,10 @@ pub type App {
 
   // She only holds a spore that she has.
   claim if @in_hand is some(mold) { @game.pouch.has(mold) }
+
+  // A best is the true result of a game on this peach, and it never gets worse.
+  claim if @best is some(best) { is_true(@puzzle.layout, best) }
+  claim every method except [next_peach] { is_kept_or_beaten(old @best, @best) }
 
 pub fn App.new(number: u32) -> App {
   claim result.number == number and result.history.is_empty()
@@ -196,6 +203,7 @@ fn App.go_back_to(edit self, take history: List<Action>) {
   @game = replayed(@puzzle, @history)
   @outlook = Outlook.of(@game)
   @refusal = none
+  @is_new_best = false
   if @in_hand is some(mold) and not @game.pouch.has(mold) { @in_hand = none }
 }
 
@@ -229,4 +237,11 @@ fn App.act(edit self, action: Action) {
   @outlook = Outlook.of(@game)
   if action is :plant(_) { @in_hand = none }
   if @game.pouch.size > carried { @in_hand = @game.pouch.last() }
+  if @game.is_over() { @judge() }
+}
+
+fn App.judge(edit self) {
+  finished = Finished.of(@puzzle.layout, @history) else panic("the game has just settled")
+  @is_new_best = finished.improves_on(@best)
+  if @is_new_best { @best = finished }
 }

@@ -1,7 +1,8 @@
-// The words that teach the game: its rules, and the line of advice below the peach.
+// The words that teach the game: its rules, the line of advice below the peach, and the notices.
 import ./app { App }
 import ./game { Game, Refusal }
 import ./grid { Direction }
+import ./results { Result }
 
 pub const rules = """
   Molds are taking over this peach, and the mite can't cross them. But rival molds never touch, and the bare strip between them is a road.
@@ -38,6 +39,17 @@ pub fn advice(app: App) -> Text {
   }
 
   "Walk onto a spore, such as *1, to pick it up. Press ? for the rules."
+}
+
+// This has one row of the sidebar.
+pub fn notice(app: App) -> Str {
+  if app.is_new_best { "That's a new best!" } else { "" }
+}
+
+pub fn wells(result: Result) -> Text { result.wells.with_noun("well", "wells") }
+
+pub fn plantings(result: Result) -> Text {
+  "{result.plantings.with_noun("planting", "plantings")} by turn {result.last_planting}"
 }
 
 fn is_stuck(game: Game) -> Bool {

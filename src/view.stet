@@ -6,6 +6,7 @@ import ./board
 import ./grid { Direction }
 import ./help
 import ./peach { Mold }
+import ./results { Result }
 import ./tiles { Tile }
 
 const columns = 80
@@ -13,14 +14,14 @@ const rows = 24
 
 const bold = tui.Style { bold: true }
 const dim = tui.Style { dim: true }
+const standing_out = tui.Style { bold: true, reverse: true }
 
 const key_summary = """
   arrows walk  space plant
-  1-4 hold     . wait
-  u undo       enter settle
-  m map        ? rules
-  R restart    N next peach
-  V solution   q quit
+  1-4 hold  . wait  u undo
+  enter settle  V solution
+  R restart   N next peach
+  m map             q quit
   """
 
 // This runs again after every key or timer, so change the state only inside a handler, such as
@@ -125,17 +126,30 @@ fn screen(app: App) {
 
 // With a full pouch, this takes every row that's beside the peach.
 fn sidebar(app: App) {
-  ui.label("MITE ON A PEACH", style: bold)
+  with_key("MITE ON A PEACH", "? rules")
   ui.label("No. {app.number}, turn {app.game.turn}", style: dim)
-  ui.label("")
+  ui.label(help.notice(app), style: standing_out, width: :fit)
   ui.label("Wells: {app.outlook.as_planted.score} of {app.game.wells.size}", style: bold)
   ui.label(if app.game.is_over() { "final score" } else { "if she plants no more" }, style: dim)
-  ui.label("")
+  best(app.best?.result)
   pouch(app)
   ui.spacer()
   legend()
   what_spores_grow()
   ui.text(key_summary, style: dim)
+}
+
+// A heading, with a key that has no room in the summary at the end of its row.
+fn with_key(heading: Str, key: Str) {
+  ui.row(() => {
+    ui.label(heading, style: bold, width: :fill)
+    ui.label(key, style: dim)
+  })
+}
+
+fn best(result: Result?) {
+  ui.label("Best: {if result is some(held) { help.wells(held) } else { "none yet" }}", style: bold)
+  ui.label(if result is some(held) { help.plantings(held) } else { "" }, style: dim)
 }
 
 fn pouch(app: App) {

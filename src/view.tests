@@ -4,6 +4,7 @@ import colors { ColorSupport }
 import ./grid { Spot, spot_at }
 import ./orchard
 import ./game { Action, Game }
+import ./samples { Sample, four, poor, quick, slow }
 import ./routes
 
 // Types the keys, and returns the text on the screen.
@@ -464,10 +465,11 @@ const fills_the_pouch = "aaaassdddddddssssdddwwwwwwwwww"
 test "the whole sidebar fits in 80 by 24 with a full pouch" {
   var window = Window.new()
   expect sidebar_of(window.press(fills_the_pouch)).filter(line => not line.is_empty()) == [
-    "MITE ON A PEACH",
+    "MITE ON A PEACH   ? rules",
     "No. 77, turn 30",
     "Wells: 0 of 7",
     "if she plants no more",
+    "Best: none yet",
     "Pouch    if planted here",
     "*1 blue x1       4 wells",
     "*2 green x1      4 wells",
@@ -480,11 +482,10 @@ test "the whole sidebar fits in 80 by 24 with a full pouch" {
     "*1 grows %%  *2 grows &&",
     "*3 grows @@  *4 grows XX",
     "arrows walk  space plant",
-    "1-4 hold     . wait",
-    "u undo       enter settle",
-    "m map        ? rules",
-    "R restart    N next peach",
-    "V solution   q quit",
+    "1-4 hold  . wait  u undo",
+    "enter settle  V solution",
+    "R restart   N next peach",
+    "m map             q quit",
   ]
 }
 
@@ -671,4 +672,50 @@ test "a spore in the pouch has the color that the sidebar pairs with its colony"
   row = lines.find_where(line => line.contains("{mold.name} x1")) else panic("no row")
   frame = window.frame()
   expect paired_in(frame, mold)?.spore == cell_at(frame, board.columns + 1, row)
+}
+
+// Lets whatever is playing by itself finish.
+fn Window.watch(edit self) -> Text {
+  while @app.autoplay is not none { @wait(beat) }
+  @frame().text()
+}
+
+fn Window.play(edit self, sample: Sample) -> Text {
+  _ = @press("{sample.keys}\r")
+  text = @watch()
+  expect sample.has_settled_on(text)
+  text
+}
+
+test "a better game is announced and shown, and a worse one or a tie isn't" {
+  var window = Window.new()
+  for sample in [poor, four, slow, quick] {
+    text = window.play(sample)
+    expect text.contains("new best") and sample.is_best_on(text)
+    expect not window.press("R").contains("new best")
+  }
+
+  for sample in [four, quick] {
+    text = window.play(sample)
+    expect not text.contains("new best") and quick.is_best_on(text)
+    _ = window.press("R")
+  }
+}
+
+test "a game has no result until it settles, and then undoing and restarting leave the best" {
+  var window = Window.new()
+  expect window.press(poor.keys + ".".repeat(193)).contains("Best: none yet")
+  expect window.press(".").contains("new best")
+  for key in "uuR".chars {
+    text = window.press("{key}")
+    expect poor.is_best_on(text) and not text.contains("new best")
+  }
+
+  expect window.press("N").contains("Best: none yet")
+}
+
+test "doing nothing is a result too" {
+  var window = Window.new()
+  text = window.press(".".repeat(218))
+  expect text.contains("Best: 0 wells") and text.contains("0 plantings by turn 0")
 }

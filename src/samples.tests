@@ -1,0 +1,44 @@
+// Four games on peach 77, from the worst to the best, which several files' tests play.
+
+pub data Sample {
+  keys: Text,
+  wells: Int,
+  plantings: Text,  // as the screen puts it
+  last_turn: Int,
+}
+
+pub const poor = Sample {
+  keys: "ssddd ",
+  wells: 2,
+  plantings: "1 planting by turn 5",
+  last_turn: 199,
+}
+
+pub const four = Sample {
+  keys: "ssdddwwwwwa wddddsssd sssssssaa ddddddwwwwwdd ",
+  wells: 7,
+  plantings: "4 plantings by turn 42",
+  last_turn: 195,
+}
+
+pub const slow = Sample {
+  keys: "ssdddwwwwwaa sssaaaaaaa ssssssaaaaaaaaassssssa ",
+  wells: 7,
+  plantings: "3 plantings by turn 44",
+  last_turn: 189,
+}
+
+pub const quick = Sample {
+  keys: "aaas sddddddwwwwd wwddaaaaaa ",
+  wells: 7,
+  plantings: "3 plantings by turn 26",
+  last_turn: 184,
+}
+
+pub fn Sample.is_best_on(self, screen: Str) -> Bool {
+  screen.contains("Best: {@wells} wells") and screen.contains(@plantings)
+}
+
+pub fn Sample.has_settled_on(self, screen: Str) -> Bool {
+  screen.contains("No. 77, turn {@last_turn}") and screen.contains("reach {@wells} of 7 wells")
+}
