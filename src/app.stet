@@ -44,6 +44,7 @@ pub type App {
   pub readonly refusal: Refusal? = none,  // why the last key did nothing
   pub readonly best: Finished? = none,
   pub readonly is_new_best: Bool = false,  // whether her last move set it
+  pub readonly counts: Bool = true,        // false once she has asked for the solution
 }
   // She plays the peach that was dealt for this number, so all that `pick` claims is true of it.
   claim @puzzle == orchard.pick(@number)
@@ -63,6 +64,15 @@ pub type App {
   // A best is the true result of a game on this peach, and it never gets worse.
   claim if @best is some(best) { is_true(@puzzle.layout, best) }
   claim every method except [next_peach] { is_kept_or_beaten(old @best, @best) }
+
+  // Only the game that she's playing becomes the best, and only if it counts.
+  claim every method except [next_peach] {
+    @best == old @best or (old @counts and @best is some(best) and best.moves == @history)
+  }
+
+  // The solution never counts, and nor does what she makes of it, until she starts again.
+  claim if @autoplay == :solving { not @counts }
+  claim every method except [restart, next_peach] { old @counts or not @counts }
 
 pub fn App.new(number: u32) -> App {
   claim result.number == number and result.history.is_empty()
@@ -141,7 +151,10 @@ pub fn App.let_settle(edit self) {
 }
 
 pub fn App.show_solution(edit self) {
+  claim not @counts
+
   @restart()
+  @counts = false
   @autoplay = :solving
 }
 
@@ -186,10 +199,12 @@ pub fn App.undo(edit self) {
 pub fn App.restart(edit self) {
   claim terminates
   claim never panics
-  claim @history.is_empty() and @puzzle == old @puzzle
+  claim @history.is_empty() and @puzzle == old @puzzle and @counts
 
   proof game.a_prefix_can_be_played(@puzzle.layout, @history, 0)
   @go_back_to([])
+  @autoplay = none
+  @counts = true
 }
 
 pub fn App.next_peach(edit self) {
@@ -237,7 +252,7 @@ fn App.act(edit self, action: Action) {
   @outlook = Outlook.of(@game)
   if action is :plant(_) { @in_hand = none }
   if @game.pouch.size > carried { @in_hand = @game.pouch.last() }
-  if @game.is_over() { @judge() }
+  if @game.is_over() and @counts { @judge() }
 }
 
 fn App.judge(edit self) {

@@ -43,6 +43,7 @@ pub fn advice(app: App) -> Text {
 
 // This has one row of the sidebar.
 pub fn notice(app: App) -> Str {
+  if not app.counts { return "This game doesn't count" }
   if app.is_new_best { "That's a new best!" } else { "" }
 }
 

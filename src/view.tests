@@ -719,3 +719,25 @@ test "doing nothing is a result too" {
   text = window.press(".".repeat(218))
   expect text.contains("Best: 0 wells") and text.contains("0 plantings by turn 0")
 }
+
+test "the solution sets no best, and nor does what I make of it, until I restart" {
+  var window = Window.new()
+  expect window.press("V").contains("This game doesn't count")
+  window.wait(each(beat, 3s, 60s))
+  _ = window.press("x" + each("", "u", "u".repeat(70) + quick.keys) + "\r")
+  text = window.watch()
+  expect text.contains("Settled") and text.contains("This game doesn't count")
+  expect text.contains("Best: none yet") and not text.contains("new best")
+
+  expect not window.press("R").contains("doesn't count")
+  expect poor.is_best_on(window.play(poor))
+}
+
+test "the solution doesn't replace a best that it beats" {
+  var window = Window.new()
+  _ = window.play(poor)
+  _ = window.press("V")
+  text = window.watch()
+  expect text.contains("No. 77, turn 157") and text.contains("reach 7 of 7 wells")
+  expect poor.is_best_on(text) and not text.contains("new best")
+}
