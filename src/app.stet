@@ -28,8 +28,12 @@ fn Outlook.of(game: Game) -> Outlook {
 
 // What's being played for her, one action on each tick.
 pub type Autoplay =
-  | solving   // follows the puzzle's solution, and then goes on to `settling`
-  | settling  // waits until the game is over
+  | solving                  // follows the puzzle's solution, and then goes on to `settling`
+  | replaying(List<Action>)  // the same for her best game, as it was when she asked for it
+  | settling                 // waits until the game is over
+
+// Why a key did nothing.
+pub type Rebuff = refused(Refusal) | no_best
 
 pub type App {
   pub readonly number: u32,
@@ -40,8 +44,8 @@ pub type App {
   is_peeled: Bool = false,
   pub shows_rules: Bool = false,
   pub readonly autoplay: Autoplay? = none,
-  pub readonly in_hand: Mold? = none,     // the spore that she's ready to plant
-  pub readonly refusal: Refusal? = none,  // why the last key did nothing
+  pub readonly in_hand: Mold? = none,  // the spore that she's ready to plant
+  pub readonly rebuff: Rebuff? = none,
   pub readonly best: Finished? = none,
   pub readonly is_new_best: Bool = false,  // whether her last move set it
   pub readonly counts: Bool = true,        // false once she has asked for the solution
@@ -72,7 +76,7 @@ pub type App {
 
   // The solution never counts, and nor does what she makes of it, until she starts again.
   claim if @autoplay == :solving { not @counts }
-  claim every method except [restart, next_peach] { old @counts or not @counts }
+  claim every method except [restart, show_best, next_peach] { old @counts or not @counts }
 
 pub fn App.new(number: u32) -> App {
   claim result.number == number and result.history.is_empty()
@@ -128,7 +132,7 @@ pub fn App.plant(edit self) {
     has_same_game(old self, self)
   }
 
-  if @in_hand is some(mold) { @act(:plant(mold)) } else { @refusal = :no_spore }
+  if @in_hand is some(mold) { @act(:plant(mold)) } else { @rebuff = :refused(:no_spore) }
 }
 
 // Takes a spore of this mold in hand, or puts it away if it's there already.
@@ -136,11 +140,11 @@ pub fn App.choose(edit self, mold: Mold) {
   claim has_same_game(old self, self)
 
   if not @game.pouch.has(mold) {
-    @refusal = :no_spore
+    @rebuff = :refused(:no_spore)
     return
   }
 
-  @refusal = none
+  @rebuff = none
   @in_hand = if @in_hand == mold { none } else { mold }
 }
 
@@ -158,6 +162,25 @@ pub fn App.show_solution(edit self) {
   @autoplay = :solving
 }
 
+pub fn App.show_best(edit self) {
+  claim if old @best is none {
+    has_same_game(old self, self) and @counts == old @counts
+  } else {
+    @history.is_empty() and @counts
+  }
+
+  best = @best else {
+    @rebuff = :no_best
+    return
+  }
+
+  // The waiting at its end is left to `settling`, which is quicker.
+  var moves = copy best.moves
+  while moves.last() == :wait { _ = moves.pop() }
+  @restart()
+  @autoplay = :replaying(moves)
+}
+
 // Call this before anything else that the player does.
 pub fn App.stop_autoplay(edit self) {
   claim has_same_game(old self, self)
@@ -166,7 +189,7 @@ pub fn App.stop_autoplay(edit self) {
 }
 
 pub fn App.tick(edit self) {
-  if @autoplay == :solving and @puzzle.solution.get(@history.size) is some(action) {
+  if @next_scripted_action() is some(action) {
     // Taking a spore in hand gets a tick of its own, so that its roads show before it's planted.
     if action is :plant(mold) and @in_hand != mold { @choose(mold) } else { @act(action) }
   } else if @autoplay is not none {
@@ -175,6 +198,14 @@ pub fn App.tick(edit self) {
   }
 
   if @game.is_over() { @autoplay = none }
+}
+
+fn App.next_scripted_action(self) -> Action? {
+  match try @autoplay {
+    :solving => @puzzle.solution.get(@history.size)
+    :replaying(moves) => moves.get(@history.size)
+    :settling => none
+  }
 }
 
 // Takes back her last step or planting, or a whole run of waiting.
@@ -217,7 +248,7 @@ fn App.go_back_to(edit self, take history: List<Action>) {
   @history = history
   @game = replayed(@puzzle, @history)
   @outlook = Outlook.of(@game)
-  @refusal = none
+  @rebuff = none
   @is_new_best = false
   if @in_hand is some(mold) and not @game.pouch.has(mold) { @in_hand = none }
 }
@@ -243,11 +274,11 @@ fn App.act(edit self, action: Action) {
 
   carried = @game.pouch.size
   @game.act(action) catch reason {
-    @refusal = reason
+    @rebuff = :refused(reason)
     return
   }
 
-  @refusal = none
+  @rebuff = none
   @history.push(action)
   @outlook = Outlook.of(@game)
   if action is :plant(_) { @in_hand = none }

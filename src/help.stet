@@ -16,10 +16,15 @@ pub const rules = """
 
 pub fn advice(app: App) -> Text {
   game = app.game
+  if app.rebuff == :no_best {
+    return "There's no best on this peach yet. Let a game of your own settle."
+  }
+
   if game.is_over() { return verdict(game) }
   if app.autoplay == :solving { return "Here's one way to reach every well. Any key stops." }
+  if app.autoplay is some(:replaying(_)) { return "Here's your best game. Any key takes over." }
   if app.autoplay == :settling { return "The peach is settling. Any key stops." }
-  if app.refusal is some(reason) and not is_stuck(game) { return explanation(reason) }
+  if app.rebuff is some(:refused(reason)) and not is_stuck(game) { return explanation(reason) }
   if app.outlook.as_planted.score == game.wells.size {
     return "The roads will reach every well! Enter lets the peach settle."
   }

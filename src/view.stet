@@ -62,8 +62,8 @@ fn rules_dialog(edit app: App) {
 }
 
 table tick_period(autoplay: Autoplay) -> Duration {
-  :solving  => 180ms
-  :settling => 30ms
+  :solving or :replaying(_) => 180ms
+  :settling                 => 30ms
 }
 
 fn run_autoplay(edit app: App) {
@@ -103,6 +103,7 @@ fn handle_keys(edit app: App) {
   if ui.is_pressed(:char('u')) or is_backspace_pressed() { app.undo() }
   if ui.is_pressed(:enter) { app.let_settle() }
   if ui.is_pressed(:char('V')) { app.show_solution() }
+  if ui.is_pressed(:char('B')) { app.show_best() }
   if ui.is_pressed(:char('R')) { app.restart() }
   if ui.is_pressed(:char('N')) { app.next_peach() }
   if ui.is_pressed(:char('?')) { app.shows_rules = true }
@@ -148,7 +149,7 @@ fn with_key(heading: Str, key: Str) {
 }
 
 fn best(result: Result?) {
-  ui.label("Best: {if result is some(held) { help.wells(held) } else { "none yet" }}", style: bold)
+  with_key("Best: {if result is some(held) { help.wells(held) } else { "none yet" }}", "B replay")
   ui.label(if result is some(held) { help.plantings(held) } else { "" }, style: dim)
 }
 

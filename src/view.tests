@@ -469,7 +469,7 @@ test "the whole sidebar fits in 80 by 24 with a full pouch" {
     "No. 77, turn 30",
     "Wells: 0 of 7",
     "if she plants no more",
-    "Best: none yet",
+    "Best: none yet   B replay",
     "Pouch    if planted here",
     "*1 blue x1       4 wells",
     "*2 green x1      4 wells",
@@ -740,4 +740,36 @@ test "the solution doesn't replace a best that it beats" {
   text = window.watch()
   expect text.contains("No. 77, turn 157") and text.contains("reach 7 of 7 wells")
   expect poor.is_best_on(text) and not text.contains("new best")
+}
+
+test "with no best, B only says so" {
+  var window = Window.new()
+  _ = window.press(each("ss", "ssddd", "Vxss", "Vx" + ".".repeat(218)))
+  before = copy window.app
+  expect window.press("B").contains("There's no best")
+  window.wait(1s)
+  app = window.app
+  expect app.game == before.game and app.in_hand == before.in_hand and app.counts == before.counts
+  expect not window.press("u").contains("There's no best")
+}
+
+test "B restarts and plays my best game, which is no new best" {
+  var window = Window.new()
+  sample = each(quick, four)
+  _ = window.play(sample)
+  best = copy window.app.game
+  expect window.press(each("RssB", "VxB")).contains("No. 77, turn 0")
+  text = window.watch()
+  expect sample.has_settled_on(text) and window.app.game == best
+  expect sample.is_best_on(text) and not text.contains("new best") and not text.contains("count")
+}
+
+test "if I take over from my best game, it's my own, even after V" {
+  var window = Window.new()
+  _ = window.play(poor)
+  _ = window.press("VxB")
+  window.wait(beat * 5)
+  expect window.press("s").contains("No. 77, turn 5") and window.app.autoplay is none
+  text = window.play(Sample { ..four, keys: four.keys[5..] })
+  expect text.contains("new best") and four.is_best_on(text)
 }
