@@ -1,7 +1,10 @@
 // The state of the interface, and what the player can do to it. It knows nothing about the screen.
+part proofs/app
+
 import ./forecast { Forecast }
-import ./game { Action, Game, Refusal, is_allowed, played }
+import ./game { Action, Game, Layout, Refusal, is_allowed, played }
 import ./grid { Direction }
+import ./notebook { Bookmark, Page }
 import ./orchard { Puzzle }
 import ./peach { Mold }
 import ./results { Finished, is_kept_or_beaten, is_true }
@@ -69,14 +72,14 @@ pub type App {
   claim if @best is some(best) { is_true(@puzzle.layout, best) }
   claim every method except [next_peach] { is_kept_or_beaten(old @best, @best) }
 
-  // Only the game that she's playing becomes the best, and only if it counts.
-  claim every method except [next_peach] {
+  // Unless it comes from the notebook, a new best is the game that she's playing, and that counts.
+  claim every method except [next_peach, resume, learn_best] {
     @best == old @best or (old @counts and @best is some(best) and best.moves == @history)
   }
 
   // The solution never counts, and nor does what she makes of it, until she starts again.
   claim if @autoplay == :solving { not @counts }
-  claim every method except [restart, show_best, next_peach] { old @counts or not @counts }
+  claim every method except [restart, show_best, next_peach, resume] { old @counts or not @counts }
 
 pub fn App.new(number: u32) -> App {
   claim result.number == number and result.history.is_empty()
@@ -242,6 +245,37 @@ pub fn App.next_peach(edit self) {
   claim @number == (Int(old @number) + 1) % (1 << 32) and @history.is_empty()
 
   self = App { ..App.new(@number +% 1), is_peeled: @is_peeled }
+}
+
+pub fn App.layout(self) -> read Layout { @puzzle.layout }
+
+pub fn App.bookmark(self) -> Bookmark {
+  Bookmark { moves: @history, in_hand: @in_hand, counts: @counts, is_settled: @game.is_over() }
+}
+
+pub fn App.page(self, changed: Moment) -> Page {
+  Page { bookmark: @bookmark(), changed, best: @best, is_listed: not @history.is_empty() }
+}
+
+// Takes up the game that the notebook has kept for this peach.
+pub fn App.resume(edit self, page: Page) {
+  require page.is_sound(@puzzle.layout)
+
+  @autoplay = none
+  @go_back_to(page.bookmark.moves)
+  @in_hand = page.bookmark.in_hand
+  @counts = page.bookmark.counts
+  if page.best is some(best) { @learn_best(best) }
+}
+
+// Takes a best from the notebook, if it's true and beats hers.
+pub fn App.learn_best(edit self, kept: Finished) {
+  claim has_same_game(old self, self) and (@best == old @best or @best == kept)
+
+  if not kept.improves_on(@best) or Finished.of(@puzzle.layout, kept.moves) != kept { return }
+  @best = kept
+  @is_new_best = false
+  if @rebuff == :no_best { @rebuff = none }
 }
 
 fn App.go_back_to(edit self, take history: List<Action>) {

@@ -113,3 +113,47 @@ test "the solution plants the spore that she's holding, and still reaches every 
 
   expect app.autoplay is none and app.game.is_over() and app.game.score() == 7
 }
+
+test "a game comes back just as it was left, and undoes in the same way" (commands: FewCommands) {
+  var left = holding_green()
+  for command in commands { obey_and_check(edit left, command) }
+  expect comes_back(left, Moment.epoch())
+
+  var back = App.new(1)
+  back.resume(left.page(Moment.epoch()))
+  while not left.history.is_empty() {
+    left.undo()
+    back.undo()
+    expect back == left
+  }
+}
+
+fn settled(take app: App) -> App {
+  while not app.game.is_over() { app.wait() }
+  app
+}
+
+test "a settled game comes back with its best, which is no longer news" {
+  left = settled(holding_green())
+  var back = App.new(1)
+  back.resume(left.page(Moment.epoch()))
+  expect left.is_new_best and back == App { ..left, is_new_best: false }
+}
+
+test "the solution comes back standing still, and still doesn't count" {
+  var left = App.new(1), back = App.new(1)
+  left.show_solution()
+  for _ in 0..each(0, 10) { left.tick() }
+  back.resume(left.page(Moment.epoch()))
+  expect back == App { ..left, autoplay: none } and settled(back).best is none
+}
+
+test "a best from the notebook is only believed if its moves give its result" {
+  var app = App.new(1), best = settled(holding_green()).best else panic("it has settled")
+  best.result.wells += 1
+  app.learn_best(best)
+  expect app.best is none
+  best.result.wells -= 1
+  app.learn_best(best)
+  expect app.best == best
+}
