@@ -1,4 +1,5 @@
 // What's kept for each peach, and how two windows' pages are put together. It uses no files.
+import bytes { Bytes }
 import ./game { Action, Game, Layout }
 import ./peach { Mold }
 import ./results { Finished, is_kept_or_beaten }
@@ -18,6 +19,13 @@ pub data Page {
   is_listed: Bool,  // false until her first step or wait, when a page only remembers V
 }
 
+pub data Notebook { pages: Map<u32, Page> }
+
+pub Notebook is Bytes { is_saved = true }
+
+// A page that's waiting to be saved, with the peach that it was played on.
+pub data Draft { number: u32, layout: Layout, page: Page }
+
 // Says whether all that's on this page could have come from playing this peach.
 pub fn Page.is_sound(self, layout: Layout) -> Bool {
   game = Game.replay(layout, @bookmark.moves) catch _ { return false }
@@ -26,17 +34,46 @@ pub fn Page.is_sound(self, layout: Layout) -> Bool {
   @bookmark.is_settled == game.is_over()
 }
 
-// Returns a page with the later of the two games, and the better of the two bests.
-pub fn Page.updated(self, other: Page) -> Page {
-  claim result.bookmark == if other.changed < @changed { @bookmark } else { other.bookmark }
-  claim result.changed == max(@changed, other.changed)
-  claim result.best == @best or result.best == other.best
-  claim is_kept_or_beaten(@best, result.best)
-  claim if other.best is some(offered) {
-    result.best is some(best) and not offered.result.beats(best.result)
+// Keeps the later of the two games, and the better of the two bests.
+pub fn Page.absorb(edit self, other: Page) {
+  claim has_absorbed(old self, other, self)
+
+  if @changed <= other.changed { (@bookmark, @changed) = (other.bookmark, other.changed) }
+  if other.best is some(offered) and offered.improves_on(@best) { @best = offered }
+  if other.is_listed { @is_listed = true }
+}
+
+spec fn has_absorbed(before: Page, other: Page, after: Page) -> Bool {
+  after.bookmark == (if other.changed < before.changed { before.bookmark } else { other.bookmark })
+    and after.changed == max(before.changed, other.changed)
+    and after.is_listed == (before.is_listed or other.is_listed)
+    and (after.best == before.best or after.best == other.best)
+    and is_kept_or_beaten(before.best, after.best)
+    and if other.best is some(offered) {
+      after.best is some(best) and not offered.result.beats(best.result)
+    }
+}
+
+// Returns false, and leaves the page that's there alone, if that isn't sound.
+pub fn Notebook.enter(edit self, draft: Draft) -> Bool {
+  claim every number: u32 {
+    number == draft.number or @pages.get(number) == (old @pages).get(number)
   }
 
-  latest = if other.changed < @changed { self } else { other }
-  best = if other.best is some(offered) and offered.improves_on(@best) { other.best } else { @best }
-  Page { ..latest, best, is_listed: @is_listed or other.is_listed }
+  claim if (old @pages).get(draft.number) is some(kept) {
+    result == kept.is_sound(draft.layout)
+      and @pages.get(draft.number) is some(now)
+      and if result { has_absorbed(kept, draft.page, now) } else { now == kept }
+  } else {
+    result and @pages.get(draft.number) == draft.page
+  }
+
+  edit kept = @pages.get(draft.number) else {
+    @pages[draft.number] = draft.page
+    return true
+  }
+
+  if not kept.is_sound(draft.layout) { return false }
+  kept.absorb(draft.page)
+  true
 }

@@ -18,15 +18,20 @@ fn page(turns: Size, changed: Int, wells: Size? = none) -> Page {
   }
 }
 
+fn joined(take first: Page, second: Page) -> Page {
+  first.absorb(second)
+  first
+}
+
 test "whichever page is written first, the later game and the better best are kept" {
   (earlier, later) = (page(5, changed: 1, wells: 7), page(0, changed: 2, wells: each(none, 2)))
-  merged = each(earlier.updated(later), later.updated(earlier))
+  merged = each(joined(earlier, later), joined(later, earlier))
   expect merged == Page { ..later, best: earlier.best, is_listed: true }
 }
 
 test "a tie keeps the old best" {
   (first, second) = (page(5, changed: 1, wells: 2), page(6, changed: 2, wells: 2))
-  expect first.updated(second).best == first.best
+  expect joined(first, second).best == first.best
 }
 
 test "a page isn't sound if any part of it goes against the rules" {
@@ -46,4 +51,15 @@ test "a page isn't sound if any part of it goes against the rules" {
   }
 
   expect not kept.is_sound(layout)
+}
+
+test "a draft joins its own peach's page, unless that isn't sound" {
+  layout = orchard.pick(77).layout
+  (sound, refused, mine) = (page(3, changed: 1), page(300, changed: 1), page(4, changed: 2))
+  var notebook = Notebook { pages: Map.of_pairs([(1, sound), (2, refused), (3, sound)]) }
+  for number in [u32(1), 2, 4] {
+    expect notebook.enter(Draft { number, layout, page: mine }) == (number != 2)
+  }
+
+  expect notebook.pages == Map.of_pairs([(1, mine), (2, refused), (3, sound), (4, mine)])
 }

@@ -1,0 +1,71 @@
+import system { FakeDisk, FakeEnv }
+import ./app { App }
+
+fn at_home() -> FakeEnv {
+  var env = FakeEnv.new()
+  env.vars["HOME"] = "home"
+  env
+}
+
+with Env = at_home(), Fs, Disk, FileInfo, FileControl = FakeDisk.new()
+
+const file = "home/.local/state/mite/notebook"
+
+fn draft(number: u32, turns: Int) -> Draft {
+  var app = App.new(number)
+  for _ in 0..turns { app.wait() }
+  Draft { number, layout: app.layout(), page: app.page(Moment.from_seconds(turns)) }
+}
+
+test "the notebook is under XDG_STATE_HOME, or else under the home folder, and nothing else is" {
+  (state, expected) =
+    each<(Text?, Text)>((none, file), ("", file), ("state", "state/mite/notebook"))
+  if state is some(name) { Env.vars["XDG_STATE_HOME"] = name }
+  expect exchange([]).notebook.pages.is_empty() and Fs.files.is_empty()
+  _ = exchange([draft(1, 3)])
+  expect Fs.files.keys() == [expected]
+}
+
+test "what's saved is read back, beside what was there" {
+  (first, second) = (draft(1, 3), draft(77, 218))
+  _ = exchange([first])
+  saved = exchange([second])
+  expect saved.notebook.pages == Map.of_pairs([(1, first.page), (77, second.page)])
+  expect exchange([]) == saved
+}
+
+test "a file that can't be read is never overwritten" {
+  _ = exchange([draft(1, 3)])
+  whole = copy Fs.files[file]
+  drafts = [draft(1, 4)]
+  for damaged in [copy "junk".bytes, whole + [0]]
+      + List.filled_by(whole.size, n => copy whole[..n]) {
+    Fs.files[file] = damaged
+    expect exchange([]) fails Trouble { message: "{file}: it's damaged, or isn't a notebook" }
+    expect exchange(drafts) fails Trouble { .. }
+    expect Fs.files.keys() == [file] and Fs.files[file] == damaged
+  }
+}
+
+test "a power cut during a save leaves the old notebook or the new" {
+  before = exchange([draft(1, 3), draft(5, 3)])
+  newer = draft(1, 4)
+  var after = copy before
+  after.notebook.pages[1] = newer.page
+
+  Disk.power_loss_after = each(0..12)
+  _ = exchange([newer]) catch _ {}
+  Disk.restart(each(0..4))
+  expect [before, after].has(exchange([]))
+  expect exchange([newer]) == after
+}
+
+test "it says so if there's no home" {
+  Env.vars.clear()
+  _ = exchange([]) catch trouble {
+    expect trouble.message.contains("HOME")
+    return
+  }
+
+  expect false
+}
