@@ -46,10 +46,14 @@ pub fn advice(app: App) -> Text {
   "Walk onto a spore, such as *1, to pick it up. Press ? for the rules."
 }
 
-// This has one row of the sidebar.
-pub fn notice(app: App) -> Str {
-  if not app.counts { return "This game doesn't count" }
-  if app.is_new_best { "That's a new best!" } else { "" }
+// This has one row of the sidebar. A game that doesn't count is never a new best.
+pub table notice(is_saving: Bool, counts: Bool, is_new_best: Bool) -> Str {
+  true  | true  | false => ""
+  true  | true  | true  => "That's a new best!"
+  true  | false | _     => "This game doesn't count"
+  false | true  | false => "The notebook isn't saving"
+  false | true  | true  => "A new best! Not saving"
+  false | false | _     => "Doesn't count. Not saving"
 }
 
 pub fn wells(result: Result) -> Text { result.wells.with_noun("well", "wells") }

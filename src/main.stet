@@ -4,14 +4,19 @@
 import cli
 import io
 import screen_io { ScreenIo }
+import semaphore { Semaphore }
+import system
+import tasks
 import terminal
 import extra/term_ui as ui
 import ./app { App }
+import ./keeper
 import ./view
 
 // Plant rival molds on a peach, so that the borders between them join your nest to the wells.
 data Options {
-  number: u32?,  // which peach to play (a random one if left out)
+  // which peach to play (if left out, the last game if it hasn't settled, or a random one)
+  number: u32?,
 }
 
 Options is cli.Cli { number as "NUMBER" }
@@ -25,10 +30,13 @@ const time_to_stop = 5s
 // Takes over the terminal, runs the view until it ends, and then puts the terminal back.
 fn run_on_screen(edit app: App) -> ui.Ending {
   (ending, received) = terminal.full_screen(time_to_stop, screen => with ScreenIo = screen.io() {
-    ui.run(
-      edit app,
-      ui.Options { uses_mouse: false },
-      (edit draft, edit provider) => with ui.View = edit provider { view.show(edit draft) },
+    tasks.cancel_when(
+      () => ui.run(
+        edit app,
+        ui.Options { uses_mouse: false },
+        (edit draft, edit provider) => with ui.View = edit provider { view.show(edit draft) },
+      ),
+      keeper.keep_syncing,
     )
   })
 
@@ -37,11 +45,21 @@ fn run_on_screen(edit app: App) -> ui.Ending {
   ending
 }
 
-fn main() -> u8 {
+pub fn main() -> u8 {
   options = cli.read<Options>("mite") catch e { return cli.report(e) }
-  var app = App.new(options.number else u32(Random.below(random_numbers)))
+  with keeper.Turns = Semaphore.new(1) { play(options.number) }
+}
+
+fn play(number: u32?) -> u8 {
+  var app = App.new(number else keeper.unfinished() else u32(Random.below(random_numbers)))
+  keeper.resume(edit app)
   ending = run_on_screen(edit app) catch e {
     return io.report(1, "mite: can't use the terminal: {e}")
+  }
+
+  keeper.sync()
+  if keeper.trouble() is some(trouble) {
+    Log.line("mite: the notebook isn't saving: {system.unquoted_line(trouble.message)}")
   }
 
   match ending {

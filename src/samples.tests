@@ -1,5 +1,13 @@
-// Four games on peach 77, from the worst to the best, which several files' tests play.
+// What several files' tests share.
+import system { FakeEnv }
 
+pub fn at_home() -> FakeEnv {
+  var env = FakeEnv.new()
+  env.vars["HOME"] = "home"
+  env
+}
+
+// A game on peach 77. The four below go from the worst to the best.
 pub data Sample {
   keys: Text,
   wells: Int,

@@ -1,11 +1,6 @@
-import system { FakeDisk, FakeEnv }
+import system { FakeDisk }
 import ./app { App }
-
-fn at_home() -> FakeEnv {
-  var env = FakeEnv.new()
-  env.vars["HOME"] = "home"
-  env
-}
+import ./samples { at_home }
 
 with Env = at_home(), Fs, Disk, FileInfo, FileControl = FakeDisk.new()
 

@@ -5,6 +5,7 @@ import ./app { App, Autoplay }
 import ./board
 import ./grid { Direction }
 import ./help
+import ./keeper
 import ./peach { Mold }
 import ./results { Result }
 import ./tiles { Tile }
@@ -32,8 +33,17 @@ pub fn show(edit app: App) {
     if width < columns or height < rows {
       ask_for_room()
     } else {
-      run_autoplay(edit app)
-      handle_keys(edit app)
+      keeper.noting_changes(edit app, (edit played) => {
+        run_autoplay(edit played)
+        handle_keys(edit played)
+      })
+
+      if ui.is_pressed(:char('N')) {
+        app.next_peach()
+        keeper.resume(edit app)
+      }
+
+      _ = ui.every("notebook", keeper.period)  // This keeps the notice about saving up to date.
       ui.column(padding: ((width - columns) / 2, (height - rows) / 2), () => screen(app))
       if app.shows_rules { rules_dialog(edit app) }
     }
@@ -105,7 +115,6 @@ fn handle_keys(edit app: App) {
   if ui.is_pressed(:char('V')) { app.show_solution() }
   if ui.is_pressed(:char('B')) { app.show_best() }
   if ui.is_pressed(:char('R')) { app.restart() }
-  if ui.is_pressed(:char('N')) { app.next_peach() }
   if ui.is_pressed(:char('?')) { app.shows_rules = true }
   if ui.is_pressed(:char('m')) { app.toggle_map() }
   if ui.is_pressed(:char('q')) { ui.quit() }
@@ -129,7 +138,8 @@ fn screen(app: App) {
 fn sidebar(app: App) {
   with_key("MITE ON A PEACH", "? rules")
   ui.label("No. {app.number}, turn {app.game.turn}", style: dim)
-  ui.label(help.notice(app), style: standing_out, width: :fit)
+  notice = help.notice(keeper.is_saving(app.number), app.counts, app.is_new_best)
+  ui.label(notice, style: standing_out, width: :fit)
   ui.label("Wells: {app.outlook.as_planted.score} of {app.game.wells.size}", style: bold)
   ui.label(if app.game.is_over() { "final score" } else { "if she plants no more" }, style: dim)
   best(app.best?.result)

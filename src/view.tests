@@ -1,11 +1,17 @@
 // A Session runs the view with no terminal. On peach 1, a green spore lies three steps below the
 // nest.
 import colors { ColorSupport }
+import semaphore { Semaphore }
+import system { FakeDisk }
 import ./grid { Spot, spot_at }
 import ./orchard
 import ./game { Action, Game }
-import ./samples { Sample, four, poor, quick, slow }
+import ./samples { Sample, at_home, four, poor, quick, slow }
 import ./routes
+
+with Env = at_home(),
+  Fs, Disk, FileInfo, FileControl = FakeDisk.new(),
+  keeper.Turns = Semaphore.new(1)
 
 // Types the keys, and returns the text on the screen.
 fn press(edit app: App, keys: Str, size: (Int, Int) = (80, 24)) -> Text {
