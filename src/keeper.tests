@@ -1,4 +1,5 @@
 // These tests run several copies of the real program, on a simulated machine with one disk.
+import bytes
 import extra/tui
 import server/scenarios { HostProcess, becomes_true, start_command }
 import ./main
@@ -163,5 +164,86 @@ test "with no number, it picks at random if the last game has settled" with scen
     _ = first.play(poor)
     expect first.quit() == ""
     expect Window.open("").screen().contains(", turn 0")
+  })
+}
+
+const file = "state/mite/notebook"
+
+// Junk in the notebook's file, or a plain file in place of the folder that it's under.
+test "if the notebook can't be read, I can still play, it says so, and the file is left"
+    with scenarios {
+  on_a_machine(() => {
+    (damaged, why) = each(
+      (file, "{file}: it's damaged, or isn't a notebook"),
+      ("state", "state/mite: it isn't a folder"),
+    )
+    if damaged == file {
+      first = Window.open()
+      _ = first.play(poor)
+      expect first.quit() == ""
+    }
+
+    scenarios.write_file(damaged, "junk")
+    window = Window.open()
+    expect window.screen().contains("No. 77, turn 0")
+      and window.screen().contains("The notebook isn't saving")
+    screen = window.play(quick)
+    expect screen.contains("A new best! Not saving") and quick.is_best_on(screen)
+    expect window.press("V").contains("Doesn't count. Not saving")
+    expect window.quit() == "mite: the notebook isn't saving: {why}\n"
+    expect scenarios.read_file(damaged) == "junk"
+  })
+}
+
+test "while the disk is full it says so, and nothing is lost if there's room in time"
+    with scenarios {
+  on_a_machine(() => {
+    window = Window.open()
+    _ = window.press("s")
+    scenarios.wait(1s)
+    scenarios.set_disk_fault(:full)
+    _ = window.press("sN")
+    expect window.press("www").contains("No. 78, turn 3")
+    window.expect_to_show("The notebook isn't saving")
+
+    if each(true, false) {
+      scenarios.set_disk_fault(:ok)
+      scenarios.wait(1s)
+      expect not window.screen().contains("saving") and window.quit() == ""
+      expect Window.open().screen().contains("No. 77, turn 2")
+      expect Window.open("").screen().contains("No. 78, turn 3")
+    } else {
+      message = window.quit()
+      expect message.lines().size == 1 and message.contains(file)
+      scenarios.set_disk_fault(:ok)
+      expect Window.open("").screen().contains("No. 77, turn 1")
+    }
+  })
+}
+
+fn saved() -> Notebook {
+  contents = scenarios.read_file_bytes(file) else panic("there's no notebook")
+  bytes.try_decode<Notebook>(contents) else panic("the notebook is damaged")
+}
+
+test "a kept game that the rules refuse is left alone, and other peaches are saved" with scenarios {
+  on_a_machine(() => {
+    first = Window.open()
+    _ = first.press("sss")
+    expect first.quit() == ""
+
+    // The window finds out as it opens the peach, or only when it comes to save.
+    early = if each(true, false) { some(Window.open()) } else { none }
+    var spoiled = saved()
+    spoiled.pages[77].bookmark.moves[1] = :plant(:blue)
+    scenarios.write_file(file, bytes.encode(spoiled))
+    window = early else Window.open()
+
+    expect window.press("Rd").contains("No. 77, turn 1")
+    window.expect_to_show("The notebook isn't saving")
+    expect not window.press("Nww").contains("saving")
+    expect window.quit()
+      == "mite: the notebook isn't saving: {file}: what's kept for peach 77 breaks the rules\n"
+    expect saved().pages[77] == spoiled.pages[77] and saved().pages[78].bookmark.moves.size == 2
   })
 }
