@@ -21,6 +21,7 @@ type Knowledge {
 
 shared port Known = Knowledge {
   note,
+  page,
   open,
   pages,
   unsaved,
@@ -113,6 +114,17 @@ pub fn noting_changes(edit app: App, play: fn(edit App)) {
   play(edit app)
   if app.bookmark() == before { return }
   Known.note(Draft { number: app.number, layout: app.layout(), page: app.page(Clock.now()) })
+
+  // Another window may have just done better, so find out before this is announced.
+  if app.is_new_best {
+    sync()
+    catch_up(edit app)
+  }
+}
+
+// Takes up a best that another window has set on this peach.
+pub fn catch_up(edit app: App) {
+  if Known.page(app.number)?.best is some(best) { app.learn_best(best) }
 }
 
 // Brings back the game on a peach that has just been dealt.

@@ -1,8 +1,11 @@
 // These tests run several copies of the real program, on a simulated machine with one disk.
 import bytes
+import sim
 import extra/tui
 import server/scenarios { HostProcess, becomes_true, start_command }
+import ./game { Action }
 import ./main
+import ./notebook { Bookmark }
 import ./samples { Sample, four, poor, quick, slow }
 
 fn on_a_machine(story: fn()) {
@@ -245,5 +248,106 @@ test "a kept game that the rules refuse is left alone, and other peaches are sav
     expect window.quit()
       == "mite: the notebook isn't saving: {file}: what's kept for peach 77 breaks the rules\n"
     expect saved().pages[77] == spoiled.pages[77] and saved().pages[78].bookmark.moves.size == 2
+  })
+}
+
+test "two windows keep each other's bests and games, and the later game on a peach" with scenarios {
+  on_a_machine(() => {
+    (first, second) = (Window.open(), Window.open())
+    _ = first.play(quick)
+    expect quick.is_best_on(second.screen()) and second.screen().contains("No. 77, turn 0")
+    screen = second.play(poor)
+    expect quick.is_best_on(screen) and not screen.contains("new best")
+    _ = second.press("Nww")
+    expect second.quit() == "" and first.quit() == ""
+
+    third = Window.open()
+    expect quick.is_best_on(third.screen()) and poor.has_settled_on(third.screen())
+    expect third.press("N").contains("No. 78, turn 2")
+  })
+}
+
+test "a window opens a peach as the other has left it" with scenarios {
+  on_a_machine(() => {
+    (first, second) = (Window.open(), Window.open("78"))
+    _ = second.press("ww")
+    expect second.quit() == ""
+    expect first.press("N").contains("No. 78, turn 2")
+  })
+}
+
+test "the game that changed last is kept, even if the other is saved after it" with scenarios {
+  on_a_machine(() => {
+    (first, second) = (Window.open(), Window.open())
+    scenarios.wait(1ms * each(0, 60, 120, 180))
+    first.process.type_text("sss")
+    scenarios.wait(5ms)
+    second.process.type_text("w")
+    expect second.quit() == "" and first.quit() == ""
+    expect Window.open().screen().contains("No. 77, turn 1")
+  })
+}
+
+test "a result isn't announced if the other window has only just beaten it" with scenarios {
+  on_a_machine(() => {
+    (first, second) = (Window.open(), Window.open())
+    _ = first.press(quick.keys + ".".repeat(157))
+    _ = second.press(poor.keys + ".".repeat(193))
+    scenarios.wait(1s)
+    first.process.type_text(".")
+    scenarios.wait(20ms)
+    screen = second.press(".")
+    expect poor.has_settled_on(screen) and quick.is_best_on(screen)
+    expect not second.process.terminal_output().contains("new best")
+  })
+}
+
+test "windows that save at the same time lose nothing, in whatever order they go" with scenarios {
+  set_time_limit(120s)
+  on_a_machine(() => {
+    // Peach 77 is one wait from settling. One window finishes that game, and one undoes it.
+    bookmark = Bookmark {
+      moves: List.filled(217, Action.wait),
+      in_hand: none,
+      counts: true,
+      is_settled: false,
+    }
+
+    page = Page { bookmark, changed: Moment.epoch(), best: none, is_listed: true }
+    scenarios.write_file(file, bytes.encode(Notebook { pages: Map.of_pairs([(77, page)]) }))
+    windows = [Window.open("1"), Window.open("77"), Window.open("77")]
+    keys = ["ww", ".", "us"]
+    _ = simulate(only: [], () => {
+      sim.set_max_delay(100ms)
+      tasks.map_index(3, index => {
+        windows[index].process.type_text("{keys[index]}q")
+        expect windows[index].process.wait_for_exit(60s) == 0
+      })
+    })
+
+    pages = saved().pages
+    expect pages[1].bookmark.moves.size == 2 and pages[77].best?.moves.size == 218
+    expect pages[77].bookmark.moves.size is 1 | 218
+  })
+}
+
+test "whatever stops it as it saves, the notebook can be read and has all that it had"
+    with scenarios {
+  set_time_limit(120s)
+  on_a_machine(() => {
+    first = Window.open()
+    _ = first.press("sssNww")
+    expect first.quit() == ""
+    before = saved()
+
+    second = Window.open()
+    _ = simulate(() => {
+      second.process.type_text("dq")
+      second.process.wait_for_exit(60s)
+    })
+
+    pages = saved().pages
+    expect pages[78] == before.pages[78]
+    expect pages[77] == before.pages[77] or pages[77].bookmark.moves.size == 4
   })
 }

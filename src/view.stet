@@ -28,6 +28,12 @@ const key_summary = """
 // This runs again after every key or timer, so change the state only inside a handler, such as
 // `if ui.is_pressed(…)` or `if ui.every(…)`.
 pub fn show(edit app: App) {
+  // A suspended program can't save, and mustn't be halfway through a save that others wait for.
+  ui.intercept_keys(event => {
+    if event is :key(:char('z'), :ctrl) { keeper.sync() }
+    false
+  })
+
   ui.with_size((width, height) => {
     // Keys and timers only count while the view asks for them, so a small window pauses the game.
     if width < columns or height < rows {
@@ -43,7 +49,8 @@ pub fn show(edit app: App) {
         keeper.resume(edit app)
       }
 
-      _ = ui.every("notebook", keeper.period)  // This keeps the notice about saving up to date.
+      // This beat also keeps the notice about saving up to date.
+      if ui.every("notebook", keeper.period) { keeper.catch_up(edit app) }
       ui.column(padding: ((width - columns) / 2, (height - rows) / 2), () => screen(app))
       if app.shows_rules { rules_dialog(edit app) }
     }

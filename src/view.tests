@@ -8,6 +8,7 @@ import ./orchard
 import ./game { Action, Game }
 import ./samples { Sample, at_home, four, poor, quick, slow }
 import ./routes
+import ./storage
 
 with Env = at_home(),
   Fs, Disk, FileInfo, FileControl = FakeDisk.new(),
@@ -778,4 +779,12 @@ test "if I take over from my best game, it's my own, even after V" {
   expect window.press("s").contains("No. 77, turn 5") and window.app.autoplay is none
   text = window.play(Sample { ..four, keys: four.keys[5..] })
   expect text.contains("new best") and four.is_best_on(text)
+}
+
+test "Ctrl-Z saves first, whatever is on the screen" {
+  var window = Window.new()
+  _ = window.press("sss" + each("", "?", "\r"))
+  _ = window.resize(each((80, 24), (79, 24)))
+  _ = window.press("\x1a")
+  expect storage.exchange([]).notebook.pages[77].bookmark == window.app.bookmark()
 }
