@@ -1,6 +1,7 @@
 // The state of the interface, and what the player can do to it. It knows nothing about the screen.
 part proofs/app
 
+import ./contents { Contents }
 import ./forecast { Forecast }
 import ./game { Action, Game, Layout, Refusal, is_allowed, played }
 import ./grid { Direction }
@@ -46,6 +47,7 @@ pub type App {
   pub readonly outlook: Outlook,
   is_peeled: Bool = false,
   pub shows_rules: Bool = false,
+  pub list: Contents? = none,  // while it's open
   pub readonly autoplay: Autoplay? = none,
   pub readonly in_hand: Mold? = none,  // the spore that she's ready to plant
   pub readonly rebuff: Rebuff? = none,
@@ -70,16 +72,18 @@ pub type App {
 
   // A best is the true result of a game on this peach, and it never gets worse.
   claim if @best is some(best) { is_true(@puzzle.layout, best) }
-  claim every method except [next_peach] { is_kept_or_beaten(old @best, @best) }
+  claim every method except [next_peach, deal] { is_kept_or_beaten(old @best, @best) }
 
   // Unless it comes from the notebook, a new best is the game that she's playing, and that counts.
-  claim every method except [next_peach, resume, learn_best] {
+  claim every method except [next_peach, deal, resume, learn_best] {
     @best == old @best or (old @counts and @best is some(best) and best.moves == @history)
   }
 
   // The solution never counts, and nor does what she makes of it, until she starts again.
   claim if @autoplay == :solving { not @counts }
-  claim every method except [restart, show_best, next_peach, resume] { old @counts or not @counts }
+  claim every method except [restart, show_best, next_peach, deal, resume] {
+    old @counts or not @counts
+  }
 
 pub fn App.new(number: u32) -> App {
   claim result.number == number and result.history.is_empty()
@@ -244,7 +248,13 @@ pub fn App.restart(edit self) {
 pub fn App.next_peach(edit self) {
   claim @number == (Int(old @number) + 1) % (1 << 32) and @history.is_empty()
 
-  self = App { ..App.new(@number +% 1), is_peeled: @is_peeled }
+  @deal(@number +% 1)
+}
+
+pub fn App.deal(edit self, number: u32) {
+  claim @number == number and @history.is_empty()
+
+  self = App { ..App.new(number), is_peeled: @is_peeled }
 }
 
 pub fn App.layout(self) -> read Layout { @puzzle.layout }

@@ -3,6 +3,7 @@
 import semaphore { Semaphore }
 import tasks
 import ./app { App }
+import ./contents { Contents, Row }
 import ./game { Layout }
 import ./notebook { Draft, Notebook, Page }
 import ./storage { Stored, Trouble }
@@ -23,7 +24,7 @@ shared port Known = Knowledge {
   note,
   page,
   open,
-  pages,
+  rows,
   unsaved,
   update,
   report,
@@ -67,9 +68,9 @@ fn Knowledge.open(edit self, number: u32, layout: Layout) -> Page? {
   @page(number)
 }
 
-fn Knowledge.pages(self) -> List<(u32, Page)> {
+fn Knowledge.rows(self) -> List<Row> {
   numbers = Set.of(@stored.pages.keys() + @drafts.keys())
-  numbers.filter_map(number => @page(number).map(page => (number, page)))
+  numbers.filter_map(number => Row.of(number, try @page(number)))
 }
 
 fn Knowledge.unsaved(self) -> List<Draft> {
@@ -133,12 +134,15 @@ pub fn resume(edit app: App) {
   if Known.open(app.number, app.layout()) is some(page) { app.resume(page) }
 }
 
+pub fn contents() -> Contents {
+  sync()
+  Contents.new(Known.rows())
+}
+
 // The peach whose game changed last, unless that has settled.
 pub fn unfinished() -> u32? {
-  sync()
-  listed = Known.pages().filter(((_, page)) => page.is_listed)
-  (number, page) = try listed.max_by(((_, page)) => page.changed)
-  if page.bookmark.is_settled { none } else { number }
+  latest = try contents().rows.first()
+  if latest.progress == :settled { none } else { latest.number }
 }
 
 pub fn is_saving(number: u32) -> Bool { Known.is_saving(number) }

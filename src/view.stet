@@ -3,6 +3,7 @@ import extra/term_ui as ui
 import extra/tui
 import ./app { App, Autoplay }
 import ./board
+import ./contents { Contents, Row }
 import ./grid { Direction }
 import ./help
 import ./keeper
@@ -22,7 +23,7 @@ const key_summary = """
   1-4 hold  . wait  u undo
   enter settle  V solution
   R restart   N next peach
-  m map             q quit
+  m map   p list    q quit
   """
 
 // This runs again after every key or timer, so change the state only inside a handler, such as
@@ -38,23 +39,48 @@ pub fn show(edit app: App) {
     // Keys and timers only count while the view asks for them, so a small window pauses the game.
     if width < columns or height < rows {
       ask_for_room()
-    } else {
-      keeper.noting_changes(edit app, (edit played) => {
-        run_autoplay(edit played)
-        handle_keys(edit played)
-      })
-
-      if ui.is_pressed(:char('N')) {
-        app.next_peach()
-        keeper.resume(edit app)
-      }
-
-      // This beat also keeps the notice about saving up to date.
-      if ui.every("notebook", keeper.period) { keeper.catch_up(edit app) }
-      ui.column(padding: ((width - columns) / 2, (height - rows) / 2), () => screen(app))
-      if app.shows_rules { rules_dialog(edit app) }
+      return
     }
+
+    // This beat also keeps the notice about saving up to date.
+    if ui.every("notebook", keeper.period) { keeper.catch_up(edit app) }
+    if app.list is none { play(edit app) } else { browse(edit app) }
+    ui.column(padding: ((width - columns) / 2, (height - rows) / 2), () => {
+      if app.list is some(list) {
+        list_screen(list, keeper.is_saving(app.number))
+      } else {
+        screen(app)
+      }
+    })
+
+    if app.shows_rules { rules_dialog(edit app) }
   })
+}
+
+fn play(edit app: App) {
+  keeper.noting_changes(edit app, (edit played) => {
+    run_autoplay(edit played)
+    handle_keys(edit played)
+  })
+
+  if ui.is_pressed(:char('p')) { app.list = keeper.contents() }
+  if ui.is_pressed(:char('N')) {
+    app.next_peach()
+    keeper.resume(edit app)
+  }
+}
+
+fn browse(edit app: App) {
+  edit list = app.list else return
+  if is_walk_pressed(:up) { list.go_up() }
+  if is_walk_pressed(:down) { list.go_down() }
+  if ui.is_pressed(:enter) and list.choice()?.number is some(number) {
+    app.deal(number)
+    keeper.resume(edit app)
+  }
+
+  if ui.is_pressed(:char('p')) or ui.is_pressed(:escape) { app.list = none }
+  if ui.is_pressed(:char('q')) { ui.quit() }
 }
 
 fn ask_for_room() {
@@ -106,9 +132,7 @@ table keys_for(direction: Direction) -> [tui.Key; 3] {
 
 fn handle_keys(edit app: App) {
   for direction in Direction.all {
-    for key in keys_for(direction) {
-      if ui.is_pressed(key) { app.walk(direction) }
-    }
+    if is_walk_pressed(direction) { app.walk(direction) }
   }
 
   for mold in Mold.all {
@@ -125,6 +149,10 @@ fn handle_keys(edit app: App) {
   if ui.is_pressed(:char('?')) { app.shows_rules = true }
   if ui.is_pressed(:char('m')) { app.toggle_map() }
   if ui.is_pressed(:char('q')) { ui.quit() }
+}
+
+fn is_walk_pressed(direction: Direction) -> Bool {
+  keys_for(direction).any(key => ui.is_pressed(key))
 }
 
 // Some terminals send Backspace as Ctrl-H.
@@ -223,4 +251,39 @@ fn run_of(tile: Tile) -> tui.Run { tui.Run { text: tile.marks, style: tile.style
 fn beside(tile: Tile, text: Str, style: tui.Style = tui.Style {}) {
   runs = [run_of(tile), tui.Run { text: " " }, tui.Run { text, style }]
   ui.styled_text(runs, wraps: false)
+}
+
+fn list_screen(list: Contents, is_saving: Bool) {
+  ui.column(width: :fixed(columns), height: :fixed(rows), padding: (1, 0), () => {
+    count = list.rows.size.with_noun("peach", "peaches")
+    ui.label("NOTEBOOK: {count}, {list.won_in_full()} won in full", style: bold)
+    ui.label(help.notice(is_saving, true, false), style: standing_out, width: :fit)
+    ui.label(in_columns(" ", "Peach", "Best", "Game"), style: dim)
+    for index in list.top..min(list.top + contents.height, list.rows.size) {
+      list_row(list.rows[index], index == list.chosen)
+    }
+
+    if list.rows.is_empty() {
+      ui.label("  A peach is entered here with her first step or wait on it.")
+    }
+
+    ui.spacer()
+    ui.label("up/down choose   enter open   p or esc close   q quit", style: dim)
+  })
+}
+
+fn list_row(row: Row, is_chosen: Bool) {
+  result = if row.best is some(held) {
+    "{help.wells(held)}, {help.plantings(held)}"
+  } else {
+    "no best"
+  }
+
+  progress = if row.progress is :at_turn(turn) { "turn {turn}" } else { "settled" }
+  line = in_columns(if is_chosen { ">" } else { " " }, "No. {row.number}", result, progress)
+  ui.label(line, style: tui.Style { reverse: is_chosen })
+}
+
+fn in_columns(mark: Str, peach: Str, result: Str, progress: Str) -> Text {
+  "{mark} {peach.pad_end(16)}{result.pad_end(38)}{progress}"
 }

@@ -7,6 +7,7 @@ import ./grid { Spot, spot_at }
 import ./orchard
 import ./game { Action, Game }
 import ./samples { Sample, at_home, four, poor, quick, slow }
+import ./notebook { Draft }
 import ./routes
 import ./storage
 
@@ -492,7 +493,7 @@ test "the whole sidebar fits in 80 by 24 with a full pouch" {
     "1-4 hold  . wait  u undo",
     "enter settle  V solution",
     "R restart   N next peach",
-    "m map             q quit",
+    "m map   p list    q quit",
   ]
 }
 
@@ -787,4 +788,139 @@ test "Ctrl-Z saves first, whatever is on the screen" {
   _ = window.resize(each((80, 24), (79, 24)))
   _ = window.press("\x1a")
   expect storage.exchange([]).notebook.pages[77].bookmark == window.app.bookmark()
+}
+
+// The lines that have anything on them, with one space between words.
+fn lines_of(text: Str) -> List<Text> {
+  text.lines().map(line => line.words().list().join(" ")).filter(line => not line.is_empty())
+}
+
+fn Window.escape(edit self) -> Text {
+  @session.send_event(:key(:escape, :plain))
+  @frame().text()
+}
+
+test "the list has the peaches that I've played, from the latest, and Enter opens one" {
+  var window = Window.new()
+  _ = window.play(quick)
+  list = window.press("NwwNp")
+  expect lines_of(list) == [
+    "NOTEBOOK: 2 peaches, 1 won in full",
+    "Peach Best Game",
+    "> No. 78 no best turn 2",
+    "No. 77 7 wells, 3 plantings by turn 26 settled",
+    "up/down choose enter open p or esc close q quit",
+  ]
+
+  expect window.press("R") == list
+  text = window.press("s\r")
+  expect quick.has_settled_on(text) and quick.is_best_on(text) and not text.contains("new best")
+  expect window.press("N").contains("No. 78, turn 2")
+}
+
+test "a peach stays in the list after a restart, and only a best of seven wells is won in full" {
+  var window = Window.new()
+  _ = window.play(poor)
+  expect lines_of(window.press("Rp"))[..3] == [
+    "NOTEBOOK: 1 peach, 0 won in full",
+    "Peach Best Game",
+    "> No. 77 2 wells, 1 planting by turn 5 turn 0",
+  ]
+}
+
+test "V alone doesn't put a peach in the list, but the game still doesn't count" {
+  var window = Window.new()
+  list = window.press("Vxp")
+  expect list.contains("0 peaches, 0 won in full") and window.press("sw\r") == list
+
+  var back = App.new(77)
+  keeper.resume(edit back)
+  expect not back.counts
+}
+
+test "in the list, p and Esc close it, q quits, and no key but Enter touches the game" {
+  var window = Window.new()
+  before = window.press("ssddd")
+  app = copy window.app
+  list = window.press("p")
+  for byte in 0..128 {
+    key = "{Char(u8(byte))}"
+    if key is "\x03" | "\x1a" | "\x1b" | "\r" | "\n" { continue }
+    var typed = copy window
+    expect typed.press(key) == if key == "p" { before } else { list }
+    expect typed.session.has_quit() == (key == "q")
+    typed.app.list = none
+    expect typed.app == app
+  }
+
+  expect window.escape() == before and window.app == app
+}
+
+test "a small window pauses the list" {
+  var window = Window.new()
+  list = window.press("sssp")
+  expect only_asks_for_room(window.resize((79, 24)))
+  expect only_asks_for_room(window.press("\r")) and only_asks_for_room(window.escape())
+  expect window.resize((80, 24)) == list and list.contains("NOTEBOOK")
+  expect window.escape().contains("No. 77, turn 3")
+}
+
+test "the list scrolls with the keys that walk, and stops at each end" {
+  var window = Window.new()
+  _ = window.press("s")
+  _ = storage.exchange(List.filled_by(40, age => Draft {
+    number: u32(4_294_967_295 - age),
+    layout: window.app.layout(),
+    page: window.app.page(Moment.from_seconds(40 - age)),
+  }))
+
+  (up, down) = each(("w", "s"), ("k", "j"), ("\x1b[A", "\x1b[B"))
+  top = window.press("p")
+  expect top.contains("41 peaches") and window.press(up) == top and top.contains("> No. 77 ")
+  for age in 0..40 {
+    expect window.press(down).contains("> No. {4_294_967_295 - age} ")
+  }
+
+  bottom = window.frame().text()
+  expect window.press(down) == bottom and bottom.count("No. ") == 18 and bottom.contains("q quit")
+  _ = window.resize((60, 20))
+  expect window.resize((80, 24)) == bottom
+  expect window.press(up.repeat(40)) == top
+}
+
+test "a game comes back from the list as I left it, with the map as I have it" {
+  var window = Window.new()
+  left =
+    window.press("m" + each("ssddd", "ssddd1", "ssddd s", "ssddd..", "Vxss", fills_the_pouch + "2"))
+  app = copy window.app
+  expect window.press("Nwps\r") == left and window.app == app
+}
+
+test "with no notebook to write in, games still last until I quit" {
+  Fs.files["home"] = []
+  var window = Window.new()
+  _ = window.play(poor)
+  list = window.press("Nwp")
+  expect list.contains("2 peaches") and list.contains("The notebook isn't saving")
+  text = window.press("s\r")
+  expect poor.has_settled_on(text) and poor.is_best_on(text)
+}
+
+test "the whole sidebar still fits with a best and both notices" {
+  Fs.files["home"] = []
+  var window = Window.new()
+  _ = window.play(quick)
+  sidebar = sidebar_of(window.press("Vx{fills_the_pouch}"))
+  expect sidebar[..7] == [
+    "MITE ON A PEACH   ? rules",
+    "No. 77, turn 30",
+    "Doesn't count. Not saving",
+    "Wells: 0 of 7",
+    "if she plants no more",
+    "Best: 7 wells    B replay",
+    "3 plantings by turn 26",
+  ]
+
+  expect sidebar[7..] == sidebar_of(window.press("R{fills_the_pouch}"))[7..]
+  expect sidebar.last() == "m map   p list    q quit"
 }
