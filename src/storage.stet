@@ -16,7 +16,11 @@ pub data Stored { notebook: Notebook, refused: List<u32> = [] }
 // Adds the drafts to whatever the file holds by now. With no drafts, this only reads.
 pub fn exchange(drafts: [Draft]) -> Stored fails Trouble {
   place = folder() catch e { fail Trouble { message: "{e}" } }
-  (if drafts.is_empty() { load(place) } else { save(place, drafts) }) catch io.Error(e) {
+  {
+    // Reading a pipe would wait for ever.
+    if io.stat(file_in(place))?.kind == :pipe { fail io.error(file_in(place), :not_file) }
+    if drafts.is_empty() { load(place) } else { save(place, drafts) }
+  } catch io.Error(e) {
     fail Trouble { message: e.unquoted() }
   }
 }
