@@ -131,6 +131,8 @@ pub fn catch_up(edit app: App) {
 // Brings back the game on a peach that has just been dealt.
 pub fn resume(edit app: App) {
   sync()
+
+  // allow(slow-guard): It replays two games, once for each peach that's opened.
   if Known.open(app.number, app.layout()) is some(page) { app.resume(page) }
 }
 
