@@ -87,6 +87,7 @@ pub type App {
 
 pub fn App.new(number: u32) -> App {
   claim result.number == number and result.history.is_empty()
+  claim result.best is none
 
   puzzle = orchard.pick(number)
   game = replayed(puzzle, [])
@@ -270,6 +271,8 @@ pub fn App.page(self, changed: Moment) -> Page {
 // Takes up the game that the notebook has kept for this peach.
 pub fn App.resume(edit self, page: Page) {
   require page.is_sound(@puzzle.layout)
+  claim @bookmark() == page.bookmark and @autoplay is none and @number == old @number
+  claim if old @best is none { @best == page.best }
 
   @autoplay = none
   @go_back_to(page.bookmark.moves)
@@ -280,7 +283,10 @@ pub fn App.resume(edit self, page: Page) {
 
 // Takes a best from the notebook, if it's true and beats hers.
 pub fn App.learn_best(edit self, kept: Finished) {
-  claim has_same_game(old self, self) and (@best == old @best or @best == kept)
+  claim has_same_game(old self, self) and @in_hand == old @in_hand
+  claim @counts == old @counts and @autoplay == old @autoplay and @number == old @number
+  claim @best
+    == if kept.improves_on(old @best) and is_true(@puzzle.layout, kept) { kept } else { old @best }
 
   if not kept.improves_on(@best) or Finished.of(@puzzle.layout, kept.moves) != kept { return }
   @best = kept
@@ -316,6 +322,18 @@ fn App.act(edit self, action: Action) {
   // Whoever is playing, what's planted is the spore that she's holding, whose roads are shown.
   proved require if action is :plant(mold) { @in_hand == mold }
 
+  // A game that counts and settles becomes the best, unless it only ties or does worse.
+  claim if old @counts
+      and is_allowed(old @game, action)
+      and Finished.of(@puzzle.layout, @history) is some(finished) {
+    @best
+      == if old @best is some(held) and not finished.result.beats(held.result) {
+        held
+      } else {
+        finished
+      }
+  }
+
   carried = @game.pouch.size
   @game.act(action) catch reason {
     @rebuff = :refused(reason)
@@ -327,11 +345,8 @@ fn App.act(edit self, action: Action) {
   @outlook = Outlook.of(@game)
   if action is :plant(_) { @in_hand = none }
   if @game.pouch.size > carried { @in_hand = @game.pouch.last() }
-  if @game.is_over() and @counts { @judge() }
-}
-
-fn App.judge(edit self) {
-  finished = Finished.of(@puzzle.layout, @history) else panic("the game has just settled")
-  @is_new_best = finished.improves_on(@best)
-  if @is_new_best { @best = finished }
+  if @game.is_over() and @counts and Finished.of(@puzzle.layout, @history) is some(finished) {
+    @is_new_best = finished.improves_on(@best)
+    if @is_new_best { @best = finished }
+  }
 }

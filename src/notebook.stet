@@ -1,8 +1,8 @@
 // What's kept for each peach, and how two windows' pages are put together. It uses no files.
 import bytes { Bytes }
-import ./game { Action, Game, Layout }
+import ./game { Action, Game, Layout, played }
 import ./peach { Mold }
-import ./results { Finished, is_kept_or_beaten }
+import ./results { Finished, is_kept_or_beaten, is_true }
 
 // A game as she left it.
 pub data Bookmark {
@@ -28,6 +28,12 @@ pub data Draft { number: u32, layout: Layout, page: Page }
 
 // Says whether all that's on this page could have come from playing this peach.
 pub fn Page.is_sound(self, layout: Layout) -> Bool {
+  claim result
+    == (played(layout, @bookmark.moves) is some(game)
+      and @bookmark.is_settled == game.is_over()
+      and (if @bookmark.in_hand is some(mold) { game.pouch.has(mold) })
+      and (if @best is some(best) { is_true(layout, best) }))
+
   game = Game.replay(layout, @bookmark.moves) catch _ { return false }
   if @bookmark.in_hand is some(mold) and not game.pouch.has(mold) { return false }
   if @best is some(best) and Finished.of(layout, best.moves) != best { return false }

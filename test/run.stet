@@ -94,6 +94,7 @@ fn come_back_after_a_kill() {
   terminal.add("p".bytes)
   wait_for(terminal, edit screen, "1,001 peaches, 0 won in full")
   expect_within_a_second("the list", listing)
+  _ = take child
 }
 
 fn play_to_the_end() {
