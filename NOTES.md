@@ -55,5 +55,5 @@ None.
 - It shows the notebook as it was when `p` was pressed, beginning with the game that changed last. The choice stops at the first row and the last.
 
 ### Trouble
-- If the notebook can't be read or written, play goes on, and its games and bests last until I quit. Saving is tried again all the while, and once it works, nothing is lost and nothing more is said.
+- If the notebook can't be read or written, play goes on, and its games and bests last until I quit. If it couldn't be read at the start, nothing is saved until the next start, even if it's mended meanwhile. After any later trouble, saving is tried again all the while, and once it works, nothing is lost and nothing more is said.
 - If a kept game or best isn't one that the rules give, that's found when its peach is opened. The peach then starts afresh, and isn't saved. Other peaches still are.

@@ -18,6 +18,7 @@ type Knowledge {
   drafts: Map<u32, Draft> = Map(),               // what the file doesn't have yet
   refused: Set<u32> = Set(),                     // peaches whose pages in the file aren't sound
   trouble: Trouble? = none,                      // why the last exchange failed
+  was_read: Bool = false,
 }
 
 shared port Known = Knowledge {
@@ -28,6 +29,7 @@ shared port Known = Knowledge {
   unsaved,
   update,
   report,
+  has_given_up,
   is_saving,
   trouble_so_far,
 }
@@ -81,6 +83,7 @@ fn Knowledge.update(edit self, saved: [Draft], take stored: Stored) {
   @refused.extend(stored.refused)
   @stored = take stored.notebook
   @trouble = none
+  @was_read = true
 
   // She may have played on during the save.
   for draft in saved {
@@ -92,12 +95,17 @@ fn Knowledge.update(edit self, saved: [Draft], take stored: Stored) {
 
 fn Knowledge.report(edit self, take trouble: Trouble) { @trouble = trouble }
 
+// If the notebook couldn't be read at the start, every peach starts afresh. Should it turn out to
+// be readable later, saving those games would overwrite ones that she never saw.
+fn Knowledge.has_given_up(self) -> Bool { @trouble is not none and not @was_read }
+
 fn Knowledge.is_saving(self, number: u32) -> Bool { @trouble is none and not @refused.has(number) }
 
 fn Knowledge.trouble_so_far(self) -> (Trouble?, u32?) { (@trouble, @refused.keys().min()) }
 
 // Saves what hasn't been saved, and reads what other windows have.
 pub fn sync() {
+  if Known.has_given_up() { return }
   semaphore.with_permit(Turns, () => {
     drafts = Known.unsaved()
     stored = storage.exchange(drafts) catch trouble { return Known.report(trouble) }

@@ -178,7 +178,7 @@ test "if the notebook can't be read, I can still play, it says so, and the file 
   on_a_machine(() => {
     (damaged, why) = each(
       (file, "{file}: it's damaged, or isn't a notebook"),
-      ("state", "state/mite: it isn't a folder"),
+      ("state", "{file}: it isn't a folder"),
     )
     if damaged == file {
       first = Window.open()
@@ -195,6 +195,34 @@ test "if the notebook can't be read, I can still play, it says so, and the file 
     expect window.press("V").contains("Doesn't count. Not saving")
     expect window.quit() == "mite: the notebook isn't saving: {why}\n"
     expect scenarios.read_file(damaged) == "junk"
+  })
+}
+
+test "a game that couldn't be read at the start isn't overwritten once it can be" with scenarios {
+  on_a_machine(() => {
+    first = Window.open()
+    _ = first.press("sss")
+    expect first.quit() == ""
+    whole = bytes.encode(saved())
+
+    scenarios.write_file(file, "junk")
+    second = Window.open()
+    scenarios.write_file(file, whole)
+    _ = second.press("w")
+    scenarios.wait(1s)
+    expect second.screen().contains("The notebook isn't saving") and second.quit().lines().size == 1
+    expect Window.open().screen().contains("No. 77, turn 3")
+  })
+}
+
+test "a notebook that's damaged during play is left as it is" with scenarios {
+  on_a_machine(() => {
+    window = Window.open()
+    _ = window.press("sss")
+    scenarios.write_file(file, "junk")
+    _ = window.press("s")
+    window.expect_to_show("The notebook isn't saving")
+    expect window.quit().lines().size == 1 and scenarios.read_file(file) == "junk"
   })
 }
 

@@ -828,6 +828,11 @@ test "a peach stays in the list after a restart, and only a best of seven wells 
   ]
 }
 
+test "one step or wait puts a peach in the list, even if it's undone at once" {
+  var window = Window.new()
+  expect window.press(each("s", ".") + "up").contains("1 peach, 0 won in full")
+}
+
 test "V alone doesn't put a peach in the list, but the game still doesn't count" {
   var window = Window.new()
   list = window.press("Vxp")
