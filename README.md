@@ -3,7 +3,7 @@
 A puzzle game for the terminal. Molds are overgrowing a peach, and the mite who lives on it can't cross them. But rival molds never touch, and the bare strip between them is a road. Pick up spores and plant them, so that when the fruit has settled, those roads join her nest to all seven juice wells.
 
     stet build      # writes tmp/main
-    tmp/main        # plays a random peach
+    tmp/main        # goes back to the last game, or plays a random peach if that has settled
     tmp/main 77     # plays peach number 77
 
 It needs 80 columns and 24 rows, and pauses while the window is smaller. It looks best in color, and works without.
@@ -24,10 +24,17 @@ Dots show where the roads will end up: `::` if they'll join the nest, and `.` if
 | `m` | Switch between the round peach and a flat map of the whole skin |
 | `R`, `N` | Restart, or go on to the next peach |
 | `V` | Restart, and watch a solution. Any key takes over from it |
+| `B` | Restart, and watch your best game. Any key takes over from it |
+| `p` | List the notebook's peaches. Up and down choose one, Enter opens it, and `p` or Esc goes back |
 | `?`, `q` | Show the rules, or quit |
 
+## The notebook
+Each peach that you've stepped or waited on keeps its latest game and your best result. More wells is better, then fewer plantings, then an earlier last planting, as in "3 plantings by turn 26". From `V` until `R` or `B`, a game doesn't count.
+
+It's the file `mite/notebook` under `$XDG_STATE_HOME`, or else under `~/.local/state`, and the game writes nothing outside that folder. It's saved about four times a second, and several windows can share it. If it can't be read or written, you can still play. The sidebar says that it isn't saving, and a line after you quit says where and why. A damaged notebook is left as it is, so to start a new one, move it away.
+
 ## What's proved
-The proofs cover the rules and the state of the interface. They stop short of the keys and the screen.
+The proofs cover the rules and the state of the interface. They stop short of the keys, the screen and the notebook's file.
 
 **Growth**
 - Different molds never touch, even at a corner.
@@ -50,6 +57,14 @@ The proofs cover the rules and the state of the interface. They stop short of th
 - The score is exactly the number of wells that a walk over bare cells joins to the nest.
 - The forecast is the peach, the routes and the score that the game really ends in, wherever she walks, until she plants again. A preview is the same for the peach with that spore planted. Neither is ever out of date.
 
+**Bests and kept games**
+- The best that a peach shows while it's open is the true result of a list of moves that settles it, ranked as above. It never gets worse while the peach stays open.
+- A game that counts becomes the best as it settles, unless it ties or does worse. No other game does, apart from a best that's taken from the notebook.
+- `V` stops a game counting, and it only counts again after a restart, `B`, or opening a peach.
+- The page that's made from a game passes the check that's made on opening it. It gives back the same game, undo, spore in hand and best, counting or not as before, with nothing playing by itself.
+- Entering a page in the notebook keeps the game with the later time and the better best, and changes no other peach's page. A page that the rules refuse is left as it is.
+- The row that's chosen in the list is among those in view.
+
 **Dealing**
 - A peach has three colonies, six spores and seven wells, all on different cells outside the nest.
 
@@ -58,12 +73,17 @@ Growth, settling, the mite's actions, the score, the forecasts, undo and restart
 ## What's checked at run time
 Before a peach is dealt, its solution is played, and has to reach all seven wells, while doing nothing has to reach none. It's proved that this check is made on every peach, and that it judges by the rules above. That the search for such a peach ends is only tested. It typically takes about a tenth of a second.
 
+A kept game and its best are played through by the rules when their peach is opened, and before a save changes their page. The list shows results as they were saved, since checking them would mean dealing every peach.
+
 ## What's only tested
 - All that's drawn. Each cell of the map and the counts of wells are compared with a game that waits to the end, at ten chosen moments.
 - That the sidebar pairs each spore with its colony, in the marks and colors that they have on the map, and that it all fits with a full pouch.
 - That every mark stands out from its cell, with 16, 256 or all colors.
 - That the four molds have different colors in each of those palettes, on the flat map and in the sidebar, and that with all colors a spore's is nearest to its own colony's. Which color each thing has isn't tested beyond that.
-- What each key does, which spore comes into her hand, the reason that's given for a refusal, and playing by itself after Enter or `V`.
+- What each key does, which spore comes into her hand, the reason that's given for a refusal, and playing by itself after Enter, `V` or `B`.
 - That a small window pauses the game. Games that are interrupted at random are compared with ones that aren't.
 - That the wild colonies are of three different molds, that there's a spore of each of the four, and that the bruises cover as much skin as four should.
 - That a number always gives the same peach.
+- That every change reaches the file with the right time, and the right page comes back. The whole program is run on a simulated machine, with kills, several windows at once, a clock that's set back, and a disk that's full, failing or holds junk. The power is cut during saves.
+- What the list shows, its order, and which game opens with no number.
+- That starting and `p` take under a second with 1,000 peaches. Each took about 20 ms or less when it was measured, and walking was as quick as with no notebook.
