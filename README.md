@@ -86,4 +86,4 @@ A kept game and its best are played through by the rules when their peach is ope
 - That a number always gives the same peach.
 - That every change reaches the file with the right time, and the right page comes back. The whole program is run on a simulated machine, with kills, several windows at once, a clock that's set back, and a disk that's full, failing or holds junk. The power is cut during saves.
 - What the list shows, its order, and which game opens with no number.
-- That starting and `p` take under a second with 1,000 peaches. Each took about 20 ms or less when it was measured, and walking was as quick as with no notebook.
+- That starting and `p` take under a second with 1,000 peaches. Each took about 20 ms or less when it was measured, and a step took 1 to 2 ms.
