@@ -17,6 +17,8 @@ None.
 11. A game that I come back to is exactly the one that I left.
 12. Every number deals the same peach as before, and it plays out the same.
 13. Being killed never damages the notebook, and what couldn't be read is never overwritten.
+14. The game that `u` brings back is exactly the one that was cleared.
+15. Away from turn 0, one undo takes back a step, a planting, or a whole run of waiting, and no more.
 
 ## Other rules
 - The skin is 26 cells by 20. The mite walks, and roads connect, across sides and never across corners. Mold touches and spreads across both.
@@ -32,23 +34,28 @@ None.
 - A spore can't be planted on mold, a road, a well or the nest, or where a rival touches. She then keeps it.
 - Planting takes no turn, and nor does a move that's refused.
 - Where the mite ends up doesn't affect the score. If mold closes in on her, she can still wait or undo.
-- One undo takes back a step, a planting, or a whole run of waiting. It doesn't take back `R`, `N`, `V` or `B`. Undoing a planting puts that spore back in her hand, but undoing a step doesn't bring back the one that she held before it.
+- Undoing a planting puts that spore back in her hand, but undoing a step doesn't bring back the one that she held before it.
 - While the peach plays by itself or the rules are shown, a key only stops that. But Ctrl-C, Ctrl-Z and Ctrl-L always do their usual jobs too, and `q` quits unless the rules are shown.
 - A window with fewer than 80 columns or 24 rows shows only a request for room, even if the rules or the list were open. There `q` quits, and Ctrl-C, Ctrl-Z and Ctrl-L do their usual jobs and no more. Every other key is dropped. With room again, all is as it was left, and what was playing by itself goes on.
 - On the flat map and in the sidebar, the four molds have four different colors, with 16, 256 or all colors. With all colors, a spore's is nearer to its own colony's than to any rival's. With 256 it needn't be.
 - All that's in the sidebar fits in 80 by 24, even with a full pouch.
 - Peaches are numbered from 0 to 4,294,967,295, after which `N` goes back to 0.
 
+### The cleared game
+- A peach remembers the last game that `R`, `V` or `B` cleared, however much is played afterward. A key that clears no moves leaves it alone: `R`, `V` or `B` at turn 0, and `B` with no best.
+- At turn 0, undo brings it back and uses it up. It has the same moves to undo and the same spore in her hand, and counts only if it did before. Nothing is playing by itself, and a settled game isn't announced as a new best. Undo never changes peaches.
+- At turn 0, the bottom line offers it and gives its turn, unless something is playing by itself or a key has been refused.
+
 ### Games in the notebook
 - A peach enters the notebook with the first step or wait on it, whoever makes it, and from then on keeps its latest game, even one that's back at turn 0.
 - A game changes when its moves do, or the spore in her hand, or whether it counts. Opening a peach, switching the map and a key that's refused don't change it.
-- A game comes back with the same spore in her hand and all of its undo, and with nothing playing by itself.
+- A game comes back with the same spore in her hand and all of its undo, including the cleared game, and with nothing playing by itself.
 - `q`, Ctrl-C, Ctrl-Z and changing peaches lose nothing. Being killed loses the last second of play at most.
-- Two windows lose none of each other's bests, or games on other peaches. On the same peach, the game that changed last is kept. A window shows the other's bests as they're set, but only takes up its game on opening that peach.
+- Two windows lose none of each other's bests, or games on other peaches. On the same peach, the game that changed last is kept, with its own window's cleared game, or none if that had none. A window shows the other's bests as they're set, but only takes up its game on opening that peach.
 
 ### Bests
 - A result is a settled game's wells, its number of plantings, and the turn of its last planting, or 0. More wells is better, then fewer plantings, then the earlier turn. A tie keeps the old best. A peach's first result is a best, even with no wells.
-- From `V` until `R` or `B`, a game sets no best, whatever else I do. That holds even if I leave before the solution's first step, though the peach isn't listed then.
+- A game that `V` began sets no best, whatever I make of it, even if it's cleared and brought back. That holds even if I leave before the solution's first step, though the peach isn't listed then. Play counts again after `R` or `B`, or once undo brings back a game that counted.
 - With no best, `B` only says so, and a game that didn't count still doesn't.
 
 ### The list
@@ -56,4 +63,4 @@ None.
 
 ### Trouble
 - If the notebook can't be read or written, play goes on, and its games and bests last until I quit. If it couldn't be read at the start, nothing is saved until the next start, even if it's mended meanwhile. After any later trouble, saving is tried again all the while, and once it works, nothing is lost and nothing more is said.
-- If a kept game or best isn't one that the rules give, that's found when its peach is opened. The peach then starts afresh, and isn't saved. Other peaches still are.
+- If a kept game, cleared game or best isn't one that the rules give, that's found when its peach is opened. The peach then starts afresh, and isn't saved. Other peaches still are.
