@@ -4,12 +4,16 @@ import ./game { Action, Game, Layout, played }
 import ./peach { Mold }
 import ./results { Finished, is_kept_or_beaten, is_true }
 
+// A game as it was just before a restart, which undo can bring back.
+pub data Cleared { moves: List<Action>, in_hand: Mold?, counts: Bool }
+
 // A game as she left it.
 pub data Bookmark {
   moves: List<Action>,
   in_hand: Mold?,
   counts: Bool,
   is_settled: Bool,  // kept, like a best's result, because the list has no time to deal each peach
+  cleared: Cleared? = none,
 }
 
 pub data Page {
@@ -26,16 +30,30 @@ pub Notebook is Bytes { is_saved = true }
 // A page that's waiting to be saved, with the peach that it was played on.
 pub data Draft { number: u32, layout: Layout, page: Page }
 
+// Says whether a restart could have cleared this game from this peach.
+pub fn Cleared.is_sound(self, layout: Layout) -> Bool {
+  claim result
+    == (not @moves.is_empty()
+      and played(layout, @moves) is some(game)
+      and (if @in_hand is some(mold) { game.pouch.has(mold) }))
+
+  game = Game.replay(layout, @moves) catch _ { return false }
+  if @in_hand is some(mold) and not game.pouch.has(mold) { return false }
+  not @moves.is_empty()
+}
+
 // Says whether all that's on this page could have come from playing this peach.
 pub fn Page.is_sound(self, layout: Layout) -> Bool {
   claim result
     == (played(layout, @bookmark.moves) is some(game)
       and @bookmark.is_settled == game.is_over()
       and (if @bookmark.in_hand is some(mold) { game.pouch.has(mold) })
+      and (if @bookmark.cleared is some(cleared) { cleared.is_sound(layout) })
       and (if @best is some(best) { is_true(layout, best) }))
 
   game = Game.replay(layout, @bookmark.moves) catch _ { return false }
   if @bookmark.in_hand is some(mold) and not game.pouch.has(mold) { return false }
+  if @bookmark.cleared is some(cleared) and not cleared.is_sound(layout) { return false }
   if @best is some(best) and Finished.of(layout, best.moves) != best { return false }
   @bookmark.is_settled == game.is_over()
 }

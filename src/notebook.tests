@@ -53,6 +53,23 @@ test "a page isn't sound if any part of it goes against the rules" {
   expect not kept.is_sound(layout)
 }
 
+test "a page isn't sound if its cleared game goes against the rules" {
+  layout = orchard.pick(77).layout
+  var kept = page(0, changed: 1)
+  moves: List<Action> = [:walk(:down), :walk(:down), :walk(:right), :walk(:right), :walk(:right)]
+  kept.bookmark.cleared = Cleared { moves, in_hand: :blue, counts: true }
+  expect kept.is_sound(layout)
+
+  edit cleared = kept.bookmark.cleared else panic("it has one")
+  match each(0..3) {
+    0 => cleared.moves[0] = :plant(:blue)
+    1 => cleared.in_hand = :green
+    else => cleared = Cleared { moves: [], in_hand: none, counts: true }
+  }
+
+  expect not kept.is_sound(layout)
+}
+
 test "a draft joins its own peach's page, unless that isn't sound" {
   layout = orchard.pick(77).layout
   (sound, refused, mine) = (page(3, changed: 1), page(300, changed: 1), page(4, changed: 2))

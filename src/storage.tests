@@ -1,3 +1,4 @@
+import codec
 import system { FakeDisk }
 import ./app { App }
 import ./samples { at_home }
@@ -27,6 +28,25 @@ test "what's saved is read back, beside what was there" {
   saved = exchange([second])
   expect saved.notebook.pages == Map.of_pairs([(1, first.page), (77, second.page)])
   expect exchange([]) == saved
+}
+
+// The program wrote this before pages had cleared games, after `sssRssdddNVx` on peach 77.
+const older_notebook = "812f3e64184d8438144c51b2aee2dfe0011e85cbdef17c6406843407b351d5827ae265"
+  + "c13682c0ac84c13682c0ac84c13682c00655c13682c00655c13682c00655c036770001"
+  + "184e8438144c51b2aee2dfe0001ea957e7f17c6406843407b351d5827ae260e00000"
+
+test "a notebook from before there were cleared games still opens, and can be added to" {
+  Fs.files[file] = codec.from_hex(older_notebook) else panic("it's hex")
+  pages = exchange([]).notebook.pages
+  var app = App.new(77)
+  app.resume(pages[77])
+  expect app.game.turn == 5 and app.in_hand == :blue and pages[77].bookmark.cleared is none
+  expect not pages[78].bookmark.counts
+
+  added = draft(1, 3)
+  _ = exchange([added])
+  expect exchange([]).notebook.pages
+    == Map.of_pairs([(77, pages[77]), (78, pages[78]), (1, added.page)])
 }
 
 test "a file that can't be read is never overwritten" {
