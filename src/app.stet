@@ -5,7 +5,7 @@ import ./contents { Contents }
 import ./forecast { Forecast }
 import ./game { Action, Game, Layout, Refusal, is_allowed, played }
 import ./grid { Direction }
-import ./notebook { Bookmark, Page }
+import ./notebook { Bookmark, Cleared, Page }
 import ./orchard { Puzzle }
 import ./peach { Mold }
 import ./results { Finished, is_kept_or_beaten, is_true }
@@ -54,6 +54,7 @@ pub type App {
   pub readonly best: Finished? = none,
   pub readonly is_new_best: Bool = false,  // whether her last move set it
   pub readonly counts: Bool = true,        // false once she has asked for the solution
+  pub readonly cleared: Cleared? = none,   // the last game that a restart cleared
 }
   // She plays the peach that was dealt for this number, so all that `pick` claims is true of it.
   claim @puzzle == orchard.pick(@number)
@@ -216,7 +217,8 @@ fn App.next_scripted_action(self) -> Action? {
   }
 }
 
-// Takes back her last step or planting, or a whole run of waiting.
+// Takes back her last step or planting, or a whole run of waiting. With none of those left, it
+// brings back the game that was cleared.
 pub fn App.undo(edit self) {
   claim terminates
   claim never panics
@@ -228,17 +230,29 @@ pub fn App.undo(edit self) {
   }
 
   var history = copy @history
-  undone = history.pop() else return
+  undone = history.pop() else return @bring_back()
   while undone is :wait and history.last() == :wait { _ = history.pop() }
   proof game.a_prefix_can_be_played(@puzzle.layout, @history, history.size)
   @go_back_to(history)
   if undone is :plant(mold) { @in_hand = mold }
 }
 
+fn App.bring_back(edit self) {
+  cleared = @cleared.take() else return
+  @autoplay = none
+  @go_back_to(cleared.moves)
+  @in_hand = cleared.in_hand
+  @counts = cleared.counts
+}
+
 pub fn App.restart(edit self) {
   claim terminates
   claim never panics
   claim @history.is_empty() and @puzzle == old @puzzle and @counts
+
+  if not @history.is_empty() {
+    @cleared = Cleared { moves: @history, in_hand: @in_hand, counts: @counts }
+  }
 
   proof game.a_prefix_can_be_played(@puzzle.layout, @history, 0)
   @go_back_to([])
@@ -261,7 +275,13 @@ pub fn App.deal(edit self, number: u32) {
 pub fn App.layout(self) -> read Layout { @puzzle.layout }
 
 pub fn App.bookmark(self) -> Bookmark {
-  Bookmark { moves: @history, in_hand: @in_hand, counts: @counts, is_settled: @game.is_over() }
+  Bookmark {
+    moves: @history,
+    in_hand: @in_hand,
+    counts: @counts,
+    is_settled: @game.is_over(),
+    cleared: @cleared,
+  }
 }
 
 pub fn App.page(self, changed: Moment) -> Page {
@@ -278,6 +298,7 @@ pub fn App.resume(edit self, page: Page) {
   @go_back_to(page.bookmark.moves)
   @in_hand = page.bookmark.in_hand
   @counts = page.bookmark.counts
+  @cleared = page.bookmark.cleared
   if page.best is some(best) { @learn_best(best) }
 }
 

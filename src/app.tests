@@ -27,8 +27,16 @@ test "one undo takes back a whole run of waiting, even after the end" {
   expect app.game == holding_green().game
 }
 
-test "restarting gives the same peach, with nothing to undo" {
+test "restarting gives the same peach, and undo takes that back" {
   var app = holding_green()
+  app.restart()
+  expect App { ..app, cleared: none } == App.new(1)
+  app.undo()
+  expect app == holding_green()
+}
+
+test "with nothing cleared, undo at turn 0 does nothing" {
+  var app = App.new(1)
   app.restart()
   app.undo()
   expect app == App.new(1)
@@ -121,7 +129,7 @@ test "a game comes back just as it was left, and undoes in the same way" (comman
 
   var back = App.new(1)
   back.resume(left.page(Moment.epoch()))
-  while not left.history.is_empty() {
+  while not left.history.is_empty() or left.cleared is not none {
     left.undo()
     back.undo()
     expect back == left

@@ -74,6 +74,24 @@ test "a game comes back after q and after a kill, with its spore and its undo" w
   })
 }
 
+test "a cleared game outlasts q and a kill, until it has been brought back" with scenarios {
+  on_a_machine(() => {
+    first = Window.open()
+    left = first.press("ssddd")
+    _ = first.press("Rw")
+    if each(true, false) {
+      expect first.quit() == ""
+    } else {
+      scenarios.wait(900ms)
+      first.process.signal(:kill)
+    }
+
+    second = Window.open("")
+    expect second.press("uu") == left and second.quit() == ""
+    expect Window.open().press("uuuuuu").contains("No. 77, turn 0")
+  })
+}
+
 test "however it's stopped, but for a kill, the very last key is kept" with scenarios {
   on_a_machine(() => {
     window = Window.open()
@@ -292,6 +310,19 @@ test "two windows keep each other's bests and games, and the later game on a pea
     third = Window.open()
     expect quick.is_best_on(third.screen()) and poor.has_settled_on(third.screen())
     expect third.press("N").contains("No. 78, turn 2")
+  })
+}
+
+test "of two windows' cleared games, the one that goes with the later game is kept" with scenarios {
+  on_a_machine(() => {
+    (first, second) = (Window.open(), Window.open())
+    _ = first.press("sssR")
+    _ = second.press("wwR")
+    _ = first.press("d")
+    scenarios.wait(1s)
+    expect first.quit() == ""
+    expect Window.open().press("uu").contains("No. 77, turn 3")
+    expect second.press("u").contains("No. 77, turn 2")
   })
 }
 

@@ -929,3 +929,105 @@ test "the whole sidebar still fits with a best and both notices" {
   expect sidebar[7..] == sidebar_of(window.press("R{fills_the_pouch}"))[7..]
   expect sidebar.last() == "m map   p list    q quit"
 }
+
+fn holds_blue_at_turn_5(text: Str) -> Bool {
+  ["No. 77, turn 5", "Space plants the blue spore", "blue x1       2 wells"].all(
+    part => text.contains(part)
+  )
+}
+
+test "u brings back the game that R cleared, just once" {
+  var window = Window.new()
+  before = window.press("ssddd")
+  expect window.press("R").contains("No. 77, turn 0")
+  expect window.press("u") == before and holds_blue_at_turn_5(before)
+  start = window.press("uuuuu")
+  expect start.contains("No. 77, turn 0") and window.press("u") == start
+  expect window.app == App.new(77)
+}
+
+test "Backspace brings it back too, with the spore that I'd put away, and after a second R" {
+  var window = Window.new()
+  _ = window.press("ssddd1RR")
+  expect window.press(each(keys_sent_for(:undo))).contains("No. 77, turn 5")
+  expect window.app.game.pouch == [:blue] and window.app.in_hand is none
+}
+
+test "I undo what I've played since, then the restart, and then the cleared game's own moves" {
+  var window = Window.new()
+  text = window.press("ssddd RwwB")
+  expect text.contains("There's no best") and text.contains("No. 77, turn 2")
+  expect window.press("uu").contains("No. 77, turn 0")
+  planted = window.press("u")
+  expect ["No. 77, turn 5", "Wells: 2 of 7", "empty"].all(part => planted.contains(part))
+  expect holds_blue_at_turn_5(window.press("u"))
+}
+
+test "only the last game that was cleared is remembered" {
+  var window = Window.new()
+  _ = window.press("sssRwwR")
+  expect window.press("u").contains("No. 77, turn 2")
+  start = window.press("uu")
+  expect start.contains("No. 77, turn 0") and window.press("u") == start
+}
+
+test "a settled game comes back settled, and is no new best" {
+  var window = Window.new()
+  expect window.play(quick).contains("new best")
+  text = window.press("Ru")
+  expect quick.has_settled_on(text) and quick.is_best_on(text) and not text.contains("new best")
+  expect window.press("u").contains("No. 77, turn 26")
+}
+
+test "the game that B cleared is behind all of my best game" {
+  var window = Window.new()
+  _ = window.play(quick)
+  _ = window.press("RssdddB")
+  expect quick.has_settled_on(window.watch())
+  expect window.press("u".repeat(30)).contains("No. 77, turn 0")
+  expect holds_blue_at_turn_5(window.press("u"))
+}
+
+test "the game that V cleared is behind all of the solution, and still counts" {
+  var window = Window.new()
+  before = window.press("ssddd")
+  _ = window.press("V")
+  expect window.watch().contains("No. 77, turn 157")
+  expect window.press("u".repeat(80)).contains("No. 77, turn 0")
+  expect window.press("u") == before and window.app.autoplay is none
+  expect holds_blue_at_turn_5(before)
+  expect poor.is_best_on(window.play(Sample { ..poor, keys: " " }))
+}
+
+test "the solution can't be made to count by clearing it and bringing it back" {
+  var window = Window.new()
+  _ = window.press("V")
+  _ = window.watch()
+  expect window.press("uRu\r").contains("This game doesn't count")
+  text = window.watch()
+  expect text.contains("reach 7 of 7 wells") and text.contains("Best: none yet")
+}
+
+test "at turn 0, R, V and B leave the cleared game alone" {
+  var window = Window.new()
+  if each(false, true) { _ = window.play(poor) }
+  before = window.press("Rssddd")
+  expect window.press("R" + each("R", "Vx", "Bx") + "u") == before
+}
+
+test "while the peach plays by itself, u only stops it, even at turn 0" {
+  var window = Window.new()
+  _ = window.play(poor)
+  before = window.press("Rssddd")
+  expect window.press(each("V", "B", "R\r") + "u").contains("No. 77, turn 0")
+  expect window.app.autoplay is none and window.press("u") == before
+}
+
+test "the cleared game stays with its peach, even with no notebook to write in" {
+  if each(false, true) { Fs.files["home"] = [] }
+  var window = Window.new()
+  expect window.press("sssRNu").contains("No. 78, turn 0") and window.app == App.new(78)
+  expect window.press("wwRps\r").contains("No. 77, turn 0")
+  expect window.press("u").contains("No. 77, turn 3")
+  expect window.press("Nu").contains("No. 78, turn 2")
+}
