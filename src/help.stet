@@ -2,7 +2,7 @@
 import ./app { App }
 import ./game { Game, Refusal }
 import ./grid { Direction }
-import ./results { Result }
+import ./results { Result, turns_in }
 
 pub const rules = """
   Molds are taking over this peach, and the mite can't cross them. But rival molds never touch, and the bare strip between them is a road.
@@ -25,6 +25,10 @@ pub fn advice(app: App) -> Text {
   if app.autoplay is some(:replaying(_)) { return "Here's your best game. Any key takes over." }
   if app.autoplay == :settling { return "The peach is settling. Any key stops." }
   if app.rebuff is some(:refused(reason)) and not is_stuck(game) { return explanation(reason) }
+  if game.turn == 0 and app.cleared is some(cleared) {
+    return "u brings back the game that you cleared at turn {turns_in(cleared.moves)}."
+  }
+
   if app.outlook.as_planted.score == game.wells.size {
     return "The roads will reach every well! Enter lets the peach settle."
   }

@@ -88,7 +88,11 @@ test "a cleared game outlasts q and a kill, until it has been brought back" with
 
     second = Window.open("")
     expect second.press("uu") == left and second.quit() == ""
-    expect Window.open().press("uuuuuu").contains("No. 77, turn 0")
+
+    third = Window.open()
+    start = third.press("uuuuu")
+    expect start.contains("No. 77, turn 0") and not start.contains("brings back")
+    expect third.press("u") == start
   })
 }
 

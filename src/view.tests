@@ -936,14 +936,22 @@ fn holds_blue_at_turn_5(text: Str) -> Bool {
   )
 }
 
+// The turn of the game that the bottom line offers to bring back.
+fn offer_on(text: Str) -> Int? {
+  line = (try text.lines().last()).trim()
+  turn = try line.strip_prefix("u brings back the game that you cleared at turn ")
+  turn.trim_suffix(".").to_int()
+}
+
 test "u brings back the game that R cleared, just once" {
   var window = Window.new()
   before = window.press("ssddd")
-  expect window.press("R").contains("No. 77, turn 0")
+  restarted = window.press("R")
+  expect restarted.contains("No. 77, turn 0") and offer_on(restarted) == 5
   expect window.press("u") == before and holds_blue_at_turn_5(before)
   start = window.press("uuuuu")
   expect start.contains("No. 77, turn 0") and window.press("u") == start
-  expect window.app == App.new(77)
+  expect offer_on(start) is none and window.app == App.new(77)
 }
 
 test "Backspace brings it back too, with the spore that I'd put away, and after a second R" {
@@ -965,10 +973,10 @@ test "I undo what I've played since, then the restart, and then the cleared game
 
 test "only the last game that was cleared is remembered" {
   var window = Window.new()
-  _ = window.press("sssRwwR")
+  expect offer_on(window.press("sssRwwR")) == 2
   expect window.press("u").contains("No. 77, turn 2")
   start = window.press("uu")
-  expect start.contains("No. 77, turn 0") and window.press("u") == start
+  expect start.contains("No. 77, turn 0") and offer_on(start) is none and window.press("u") == start
 }
 
 test "a settled game comes back settled, and is no new best" {
@@ -1026,8 +1034,36 @@ test "while the peach plays by itself, u only stops it, even at turn 0" {
 test "the cleared game stays with its peach, even with no notebook to write in" {
   if each(false, true) { Fs.files["home"] = [] }
   var window = Window.new()
-  expect window.press("sssRNu").contains("No. 78, turn 0") and window.app == App.new(78)
-  expect window.press("wwRps\r").contains("No. 77, turn 0")
+  next = window.press("sssRNu")
+  expect next.contains("No. 78, turn 0") and offer_on(next) is none and window.app == App.new(78)
+  back = window.press("wwRps\r")
+  expect back.contains("No. 77, turn 0") and offer_on(back) == 3
   expect window.press("u").contains("No. 77, turn 3")
   expect window.press("Nu").contains("No. 78, turn 2")
+}
+
+test "the offer gives the cleared game's turn, and is only made at turn 0" {
+  var window = Window.new()
+  (keys, turn) = each(("s", 1), ("ssddd ", 5), ("ssddd s..", 8), (".".repeat(300), 218))
+  expect offer_on(window.press("{keys}R")) == turn
+  expect offer_on(window.press(each("w", "."))) is none
+  expect offer_on(window.press("u")) == turn
+  expect window.press("u").contains("No. 77, turn {turn}")
+}
+
+test "the offer waits until nothing is playing by itself" {
+  var window = Window.new()
+  _ = window.play(poor)
+  playing = window.press(each("V", "B", "R\r"))
+  expect playing.contains("No. 77, turn 0") and playing.contains("Any key")
+  expect offer_on(playing) is none and offer_on(window.press("x")) == 199
+}
+
+test "the reason for a refused key comes before the offer" {
+  var window = Window.new()
+  before = window.press("ssddd")
+  (key, reason) = each((" ", "hold it first"), ("1", "hold it first"), ("B", "There's no best"))
+  refused = window.press("R{key}")
+  expect refused.contains(reason) and offer_on(refused) is none
+  expect window.press("u") == before
 }
