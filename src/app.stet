@@ -5,7 +5,7 @@ import ./contents { Contents }
 import ./forecast { Forecast }
 import ./game { Action, Game, Layout, Refusal, is_allowed, played }
 import ./grid { Direction }
-import ./notebook { Bookmark, Cleared, Page }
+import ./notebook { Bookmark, Cleared, Page, could_be_cleared }
 import ./orchard { Puzzle }
 import ./peach { Mold }
 import ./results { Finished, is_kept_or_beaten, is_true }
@@ -71,6 +71,19 @@ pub type App {
   // She only holds a spore that she has.
   claim if @in_hand is some(mold) { @game.pouch.has(mold) }
 
+  // The cleared game is one of this peach's. Only a restart replaces it, and only undo uses it up.
+  claim if @cleared is some(cleared) { could_be_cleared(@puzzle.layout, cleared) }
+  claim every method except [
+    restart,
+    show_solution,
+    show_best,
+    undo,
+    bring_back,
+    next_peach,
+    deal,
+    resume,
+  ] { @cleared == old @cleared }
+
   // A best is the true result of a game on this peach, and it never gets worse.
   claim if @best is some(best) { is_true(@puzzle.layout, best) }
   claim every method except [next_peach, deal] { is_kept_or_beaten(old @best, @best) }
@@ -80,15 +93,16 @@ pub type App {
     @best == old @best or (old @counts and @best is some(best) and best.moves == @history)
   }
 
-  // The solution never counts, and nor does what she makes of it, until she starts again.
+  // The solution never counts, and nor does what she makes of it, until she starts again or undo
+  // brings back another game.
   claim if @autoplay == :solving { not @counts }
-  claim every method except [restart, show_best, next_peach, deal, resume] {
+  claim every method except [restart, show_best, undo, bring_back, next_peach, deal, resume] {
     old @counts or not @counts
   }
 
 pub fn App.new(number: u32) -> App {
   claim result.number == number and result.history.is_empty()
-  claim result.best is none
+  claim result.best is none and result.cleared is none
 
   puzzle = orchard.pick(number)
   game = replayed(puzzle, [])
@@ -164,7 +178,7 @@ pub fn App.let_settle(edit self) {
 }
 
 pub fn App.show_solution(edit self) {
-  claim not @counts
+  claim not @counts and has_cleared(old self, self)
 
   @restart()
   @counts = false
@@ -173,9 +187,9 @@ pub fn App.show_solution(edit self) {
 
 pub fn App.show_best(edit self) {
   claim if old @best is none {
-    has_same_game(old self, self) and @counts == old @counts
+    has_same_game(old self, self) and @counts == old @counts and @cleared == old @cleared
   } else {
-    @history.is_empty() and @counts
+    has_cleared(old self, self) and @counts
   }
 
   best = @best else {
@@ -222,11 +236,11 @@ fn App.next_scripted_action(self) -> Action? {
 pub fn App.undo(edit self) {
   claim terminates
   claim never panics
-  claim @history.is_prefix_of(old @history) and @puzzle == old @puzzle
-  claim if (old @history).last() is some(last) and last is not :wait {
-    @history.size == (old @history).size - 1
+  claim @puzzle == old @puzzle and @number == old @number
+  claim if (old @history).is_empty() and old @cleared is some(cleared) {
+    is_playing(self, cleared) and @cleared is none and @autoplay is none and not @is_new_best
   } else {
-    @history.last() != :wait and every action in (old @history)[@history.size..] { action == :wait }
+    has_taken_back(old @history, @history) and @counts == old @counts and @cleared == old @cleared
   }
 
   var history = copy @history
@@ -248,7 +262,7 @@ fn App.bring_back(edit self) {
 pub fn App.restart(edit self) {
   claim terminates
   claim never panics
-  claim @history.is_empty() and @puzzle == old @puzzle and @counts
+  claim has_cleared(old self, self) and @counts
 
   if not @history.is_empty() {
     @cleared = Cleared { moves: @history, in_hand: @in_hand, counts: @counts }
@@ -261,13 +275,13 @@ pub fn App.restart(edit self) {
 }
 
 pub fn App.next_peach(edit self) {
-  claim @number == (Int(old @number) + 1) % (1 << 32) and @history.is_empty()
+  claim @number == (Int(old @number) + 1) % (1 << 32) and @history.is_empty() and @cleared is none
 
   @deal(@number +% 1)
 }
 
 pub fn App.deal(edit self, number: u32) {
-  claim @number == number and @history.is_empty()
+  claim @number == number and @history.is_empty() and @cleared is none
 
   self = App { ..App.new(number), is_peeled: @is_peeled }
 }
@@ -330,6 +344,31 @@ fn replayed(puzzle: Puzzle, history: [Action]) -> Game {
 
 spec fn has_same_game(before: App, after: App) -> Bool {
   after.puzzle == before.puzzle and after.history == before.history
+}
+
+// She's back at the start, and the game that she had is remembered, unless it had no moves.
+spec fn has_cleared(before: App, after: App) -> Bool {
+  after.puzzle == before.puzzle
+    and after.history.is_empty()
+    and if before.history.is_empty() {
+      after.cleared == before.cleared
+    } else {
+      after.cleared is some(cleared) and is_playing(before, cleared)
+    }
+}
+
+spec fn is_playing(app: App, game: Cleared) -> Bool {
+  app.history == game.moves and app.in_hand == game.in_hand and app.counts == game.counts
+}
+
+// The last step or planting is gone, or else all of the waiting at the end.
+spec fn has_taken_back(before: [Action], after: [Action]) -> Bool {
+  after.is_prefix_of(before)
+    and if before.last() is some(last) and last is not :wait {
+      after.size == before.size - 1
+    } else {
+      after.last() != :wait and every action in before[after.size..] { action == :wait }
+    }
 }
 
 // The action was played and recorded if the rules allow it. Otherwise the game is as it was.

@@ -32,14 +32,18 @@ pub data Draft { number: u32, layout: Layout, page: Page }
 
 // Says whether a restart could have cleared this game from this peach.
 pub fn Cleared.is_sound(self, layout: Layout) -> Bool {
-  claim result
-    == (not @moves.is_empty()
-      and played(layout, @moves) is some(game)
-      and (if @in_hand is some(mold) { game.pouch.has(mold) }))
+  claim result == could_be_cleared(layout, self)
 
   game = Game.replay(layout, @moves) catch _ { return false }
   if @in_hand is some(mold) and not game.pouch.has(mold) { return false }
   not @moves.is_empty()
+}
+
+// It has moves, the rules allow them, and she has the spore that she's holding.
+pub spec fn could_be_cleared(layout: Layout, cleared: Cleared) -> Bool {
+  not cleared.moves.is_empty()
+    and played(layout, cleared.moves) is some(game)
+    and if cleared.in_hand is some(mold) { game.pouch.has(mold) }
 }
 
 // Says whether all that's on this page could have come from playing this peach.
@@ -48,7 +52,7 @@ pub fn Page.is_sound(self, layout: Layout) -> Bool {
     == (played(layout, @bookmark.moves) is some(game)
       and @bookmark.is_settled == game.is_over()
       and (if @bookmark.in_hand is some(mold) { game.pouch.has(mold) })
-      and (if @bookmark.cleared is some(cleared) { cleared.is_sound(layout) })
+      and (if @bookmark.cleared is some(cleared) { could_be_cleared(layout, cleared) })
       and (if @best is some(best) { is_true(layout, best) }))
 
   game = Game.replay(layout, @bookmark.moves) catch _ { return false }
