@@ -1,7 +1,7 @@
 // Types into the built program, PROGRAM, on a terminal of its own, and checks what it draws.
 //
 // With 1,000 peaches in the notebook, it plays one short game to its end, and comes back after a
-// kill. Whole screens are tested with a ui.Session.
+// kill, to undo a restart. Whole screens are tested with a ui.Session.
 import bytes
 import exec
 import io
@@ -53,10 +53,15 @@ fn main() {
   come_back_after_a_kill()
 }
 
-// The pages are all copies of one long game, which passes since these peaches are never opened.
+// The pages are all copies of one, with a long game and a long cleared game, which passes since
+// these peaches are never opened.
 fn fill_the_notebook() {
   var app = App.new(77), notebook = Notebook { pages: Map() }
-  while not app.game.is_over() { app.wait() }
+  for _ in 0..2 {
+    app.restart()
+    while not app.game.is_over() { app.wait() }
+  }
+
   for index in 0..1000 {
     notebook.pages[u32(1000 + index)] = app.page(Moment.from_seconds(index))
   }
@@ -94,6 +99,11 @@ fn come_back_after_a_kill() {
   terminal.add("p".bytes)
   wait_for(terminal, edit screen, "1,001 peaches, 0 won in full")
   expect_within_a_second("the list", listing)
+
+  terminal.add("puuu".bytes)
+  wait_for(terminal, edit screen, "u brings back the game that you cleared")
+  terminal.add("u".bytes)
+  wait_for(terminal, edit screen, "Her roads reach 1 of 7 wells")
   _ = take child
 }
 
