@@ -20,7 +20,7 @@ Dots show where the roads will end up: `::` if they'll join the nest, and `.` if
 | Space | Plant the spore that she's holding |
 | `.` | Wait a turn |
 | Enter | Wait until the peach has settled |
-| `u` or Backspace | Undo |
+| `u` or Backspace | Undo. At turn 0, bring back the last game that `R`, `V` or `B` cleared |
 | `m` | Switch between the round peach and a flat map of the whole skin |
 | `R`, `N` | Restart, or go on to the next peach |
 | `V` | Restart, and watch a solution. Any key takes over from it |
@@ -29,7 +29,7 @@ Dots show where the roads will end up: `::` if they'll join the nest, and `.` if
 | `?`, `q` | Show the rules, or quit |
 
 ## The notebook
-Each peach that you've stepped or waited on keeps its latest game and your best result. More wells is better, then fewer plantings, then an earlier last planting, as in "3 plantings by turn 26". From `V` until `R` or `B`, a game doesn't count.
+Each peach that you've stepped or waited on keeps its latest game, the last one that was cleared, and your best result. More wells is better, then fewer plantings, then an earlier last planting, as in "3 plantings by turn 26". A game that `V` began doesn't count, even if you clear it and bring it back. Your own still does when undo brings it back.
 
 It's the file `mite/notebook` under `$XDG_STATE_HOME`, or else under `~/.local/state`, and the game writes nothing outside that folder. It's saved about four times a second, and several windows can share it. If it can't be read or written, you can still play. The sidebar says that it isn't saving, and a line after you quit says where and why. A damaged notebook is left as it is, so to start a new one, move it away.
 
@@ -52,6 +52,8 @@ The proofs cover the rules and the state of the interface. They stop short of th
 - A spore keeps its mold. It leaves the ground only when she walks onto it or mold covers it, and leaves the pouch only by being planted. She only holds one that she has, and only plants the one that she holds.
 - Holding a spore and switching the map leave the game as it was.
 - Undo gives exactly the game from before her last step, planting or run of waiting, and restarting gives the game as it was dealt.
+- A restart, `V` or `B` remembers the game that it clears, unless it's at turn 0 or `B` has no best to play. Nothing else replaces that game while the peach is open, however much is played.
+- At turn 0, undo brings it back and uses it up. It's exactly the game that was cleared, with the same undo and spore in hand, counting or not as before. Nothing is playing by itself, and it's no new best.
 
 **The score and the forecast**
 - The score is exactly the number of wells that a walk over bare cells joins to the nest.
@@ -60,8 +62,8 @@ The proofs cover the rules and the state of the interface. They stop short of th
 **Bests and kept games**
 - The best that a peach shows while it's open is the true result of a list of moves that settles it, ranked as above. It never gets worse while the peach stays open.
 - A game that counts becomes the best as it settles, unless it ties or does worse. No other game does, apart from a best that's taken from the notebook.
-- `V` stops a game counting, and it only counts again after a restart, `B`, or opening a peach.
-- The page that's made from a game passes the check that's made on opening it. It gives back the same game, undo, spore in hand and best, counting or not as before, with nothing playing by itself.
+- `V` stops a game counting, and it only counts again after a restart, `B`, opening a peach, or undo bringing back a game that counted.
+- The page that's made from a game passes the check that's made on opening it. It gives back the same game, undo, cleared game, spore in hand and best, counting or not as before, with nothing playing by itself.
 - Entering a page in the notebook keeps the game with the later time and the better best, and changes no other peach's page. A page that the rules refuse is left as it is.
 - The row that's chosen in the list is among those in view.
 
@@ -73,7 +75,7 @@ Growth, settling, the mite's actions, the score, the forecasts, undo and restart
 ## What's checked at run time
 Before a peach is dealt, its solution is played, and has to reach all seven wells, while doing nothing has to reach none. It's proved that this check is made on every peach, and that it judges by the rules above. That the search for such a peach ends is only tested. It typically takes about a tenth of a second.
 
-A kept game and its best are played through by the rules when their peach is opened, and before a save changes their page. The list shows results as they were saved, since checking them would mean dealing every peach.
+A kept game, its cleared game and its best are played through by the rules when their peach is opened, and before a save changes their page. The list shows results as they were saved, since checking them would mean dealing every peach.
 
 ## What's only tested
 - All that's drawn. Each cell of the map and the counts of wells are compared with a game that waits to the end, at ten chosen moments.
@@ -81,9 +83,11 @@ A kept game and its best are played through by the rules when their peach is ope
 - That every mark stands out from its cell, with 16, 256 or all colors.
 - That the four molds have different colors in each of those palettes, on the flat map and in the sidebar, and that with all colors a spore's is nearest to its own colony's. Which color each thing has isn't tested beyond that.
 - What each key does, which spore comes into her hand, the reason that's given for a refusal, and playing by itself after Enter, `V` or `B`.
+- When the bottom line offers the cleared game, and the turn that it gives.
 - That a small window pauses the game. Games that are interrupted at random are compared with ones that aren't.
 - That the wild colonies are of three different molds, that there's a spore of each of the four, and that the bruises cover as much skin as four should.
 - That a number always gives the same peach.
 - That every change reaches the file with the right time, and the right page comes back. The whole program is run on a simulated machine, with kills, several windows at once, a clock that's set back, and a disk that's full, failing or holds junk. The power is cut during saves.
+- That a notebook from before there were cleared games still opens.
 - What the list shows, its order, and which game opens with no number.
 - That starting and `p` take under a second with 1,000 peaches. Each took about 20 ms or less when it was measured, and a step took 1 to 2 ms.
