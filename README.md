@@ -34,11 +34,11 @@ Each peach that you've stepped or waited on keeps its latest game, the last one 
 It's the file `mite/notebook` under `$XDG_STATE_HOME`, or else under `~/.local/state`, and the game writes nothing outside that folder. It's saved about four times a second, and several windows can share it. If it can't be read or written, you can still play. The sidebar says that it isn't saving, and a line after you quit says where and why. A damaged notebook is left as it is, so to start a new one, move it away.
 
 ## What's proved
-The proofs cover the rules and the state of the interface. They stop short of the keys, the screen and the notebook's file.
+The proofs cover the rules, and what each command does to the game in memory. The keys, the screen, and reading and writing the notebook's file are only tested. So is what Enter, `V` and `B` go on to play by themselves, though it's proved to obey the rules.
 
 **Growth**
 - Different molds never touch, even at a corner.
-- Skin becomes a road if it touches two molds, or if a mold claims it on the same turn as a rival claims a cell beside it. It becomes one at no other time.
+- Skin becomes a road if it touches two different molds, or if a mold claims it on the same turn as a rival claims a cell beside it. It becomes one at no other time.
 - Skin wears at the rates in NOTES.md, twice as fast on a bruise. A mold claims it at 80, and gets it unless there's such a tie.
 - No mold and no place is favored. If two molds trade places, or the whole skin is slid along or mirrored, then the next turn and the settled peach change in just that way.
 - A road never closes, and the nest and the wells are never overgrown.
@@ -46,31 +46,34 @@ The proofs cover the rules and the state of the interface. They stop short of th
 
 **The mite**
 - A game starts as it was dealt, with her in the nest and an empty pouch.
-- Until the peach has settled, she can always wait, step onto a bare cell, or plant a spore from her pouch on skin that no rival touches. All else is refused, and leaves the game as it was. No action can panic.
+- Until the peach has settled, she can always wait, step onto a bare cell, or plant a spore from her pouch on skin that no rival touches. All else is refused, and leaves the game as it was.
 - She moves one cell at a time, in the direction that was asked, and never onto mold. Every step or wait grows the molds once.
 - Planting puts that mold on her cell and no other, and takes no turn.
 - A spore keeps its mold. It leaves the ground only when she walks onto it or mold covers it, and leaves the pouch only by being planted. She only holds one that she has, and only plants the one that she holds.
 - Holding a spore and switching the map leave the game as it was.
-- Undo gives exactly the game from before her last step, planting or run of waiting, and restarting gives the game as it was dealt.
-- A restart, `V` or `B` remembers the game that it clears, unless it's at turn 0 or `B` has no best to play. Nothing else replaces that game while the peach is open, however much is played.
-- At turn 0, undo brings it back and uses it up. It's exactly the game that was cleared, with the same undo and spore in hand, counting or not as before. Nothing is playing by itself, and it's no new best.
+
+**Undo and restarting**
+- Undo puts the peach, the mite and her pouch back as they were before her last step, planting or run of waiting. The spore in her hand may differ.
+- Restarting gives the game as it was dealt.
+- When `R`, `V` or `B` clears any moves, that game is remembered in place of the last one. Nothing else replaces it while the peach is open, however much is played.
+- At turn 0, undo brings back exactly that game, and uses it up. It has the same moves to undo and the same spore in hand, and counts or not as it did before. Nothing is playing by itself, and it isn't a new best.
 
 **The score and the forecast**
 - The score is exactly the number of wells that a walk over bare cells joins to the nest.
 - The forecast is the peach, the routes and the score that the game really ends in, wherever she walks, until she plants again. A preview is the same for the peach with that spore planted. Neither is ever out of date.
 
 **Bests and kept games**
-- The best that a peach shows while it's open is the true result of a list of moves that settles it, ranked as above. It never gets worse while the peach stays open.
-- A game that counts becomes the best as it settles, unless it ties or does worse. No other game does, apart from a best that's taken from the notebook.
-- `V` stops a game counting, and it only counts again after a restart, `B`, opening a peach, or undo bringing back a game that counted.
-- The page that's made from a game passes the check that's made on opening it. It gives back the same game, undo, cleared game, spore in hand and best, counting or not as before, with nothing playing by itself.
-- Entering a page in the notebook keeps the game with the later time and the better best, and changes no other peach's page. A page that the rules refuse is left as it is.
+- While a peach is open, its best is the true result of a settled game, ranked as above, and never gets worse.
+- A new best is always a game that counts, or comes from the notebook. A game that counts becomes the best as it settles, unless it ties or does worse. That this happens when it settles by itself, as after Enter, is only tested.
+- `V` stops a game counting, and playing on or taking moves back doesn't make it count again. After `R`, or `B` with a best, it counts. That a new peach's game counts, and that only `V` stops your own from counting, is only tested.
+- Writing a game down and taking it up again changes nothing. It has the same moves to undo, cleared game, spore in hand and best, and counts or not as it did before. Nothing is playing by itself.
+- When a game is added to the notebook, its peach keeps the later of the two games and the better of the two bests, and no other peach changes. If what was kept for that peach breaks the rules, it's left as it is.
 - The row that's chosen in the list is among those in view.
 
 **Dealing**
 - A peach has three colonies, six spores and seven wells, all on different cells outside the nest.
 
-Growth, settling, the mite's actions, the score, the forecasts, undo and restarting are proved to finish without a panic. The other proofs are about the calls that return, so that dealing and playing by itself do return is only tested.
+Growth, settling, the mite's actions, the score, the forecasts, undo and `R` are proved never to hang or crash. For the rest, such as dealing, `V` and `B`, that's only tested.
 
 ## What's checked at run time
 Before a peach is dealt, its solution is played, and has to reach all seven wells, while doing nothing has to reach none. It's proved that this check is made on every peach, and that it judges by the rules above. That the search for such a peach ends is only tested. It typically takes about a tenth of a second.
