@@ -31,3 +31,28 @@ All of this was on the built program in a terminal, apart from dealing, which a 
 - Pasted text, stray escape sequences, bad UTF-8, 600 keys at once, windows from 0 by 0 to 1,000 by 500, the last peach number, bad arguments, and piping it into itself.
 
 I didn't try a full or read-only disk, or look at the colors.
+
+## 2027-01-07, a second look, at 94ccb34
+I found no new bug. The one above is still there, since the code hasn't changed. `_`, Quick and the empty notebook are as above.
+
+### For the owner to decide
+I saw each of these, and the likeliest to hurt comes first.
+1. **Undo doesn't take back a slip on `V` at turn 0.** On a fresh peach 77, press `V`, let it take a step, type `uuu`, and play Quick. It settles with 7 of 7 and "Best: none yet", and `Ru` doesn't make it count. That's the rule, and the sidebar says "This game doesn't count" throughout. But the same slip in the middle of a game is fully undone by `u`, and nothing on the screen says that this one needs `R`.
+2. **One bad page shuts its peach out for good.** Play Quick, type `Rssq`, and change the best's 7 wells to 6 in the file (the byte at offset 680). The list shows 6 wells. Opening 77 drops its sound game and cleared game too, and 77 leaves the list for that session. Nothing played on it is saved, then or later, and a start with no number goes back to it. It does warn, but the only cure that README.md gives is to move away the whole notebook, with every other peach's best.
+3. **Some damage changes the notebook with no warning.** Play Quick, type `Rssq`, and flip the lowest bit of the byte at offset 5. Peach 77 opens at turn 0 with no best, and nothing is said. Its page is now under 76, which can no longer be saved. In the notebook that `ssdddRwwq` leaves, 9 of the 752 bits silently changed what I saw: seven moved the page to another peach, one stopped the game counting, and one changed the cleared game.
+4. **On a slow disk, a kill loses more than NOTES.md's "last second".** With every `fsync` held up by 0.6 s, I pressed `.` ten times a second and killed it. Up to 2.6 s of play was lost. With 0.3 s, I never lost more than 0.8 s. Quitting with `q` lost nothing, even with 3 s.
+5. **The bottom line can contradict the map.** Type `aaas_sddddddwwwwd_wwddaaaaaa_` and then `wwwwdwwwwwwddddwwwww`. It says "The roads will reach every well!", while the map marks a well as missed. The map is previewing the spore that she has just picked up, and the line that usually says so is gone. The sidebar's counts are right.
+6. **With 16 colors, the mite is hard to pick out.** With `TERM=xterm` and no `COLORTERM`, her bright red is also the background of two fifths of peach 77 at turn 0. Missed wells and bruises share the other red. All marks still differ from their backgrounds.
+
+### What I tried
+All of this was on the built program in a terminal, apart from dealing, which a throwaway caller drove.
+- A separate model of the rules, written in Python and C, against 18 random sessions. It agreed with all of some 11,000 screens, in the cells of both maps, the previews, the pouch, the bests and the offer. They included 66 games brought back, 80 quits, and `V` and `B` played to the end.
+- Dealing all 100,000 peaches that a random start can give. All were different, none had overlapping bruises or the wrong mix of molds, and the slowest took 0.7 s on a busy machine.
+- A full disk, a used-up quota, a read-only disk, and a failing `fsync` or rename, all injected with strace, and a limit on file size. Each gave the warning and left a readable notebook, and saving caught up once the full disk had room.
+- A second window frozen or killed in the middle of a save, and 150 starts while four windows were saving. The frozen one stops the other saving, which warns, and makes `p` take 3 s.
+- Ctrl-Z, `bg`, `fg` and `kill` under bash, with a resize or another window's play meanwhile. A terminal that stops taking output, followed by a kill, SIGTERM or a hangup: the game was kept, though SIGTERM took 12 s to end it.
+- A notebook from the build before the ticket (2fe7cd2), and both builds open at once. The old one calls the new file damaged, and leaves it alone.
+- Fourteen kinds of home and state folder, such as new, missing, linked and unset. Notebooks of 1,000 and 10,000 peaches, where `p` took 0.03 s and 0.16 s.
+- The color codes sent with 16, 256 and no colors, and 19 unusual keys during play, `V`, the rules and the list.
+
+I didn't use a disk that was really full, or see the colors on a real display.
