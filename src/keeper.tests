@@ -274,9 +274,12 @@ test "while the disk is full it says so, and nothing is lost if there's room in 
   })
 }
 
+fn saved_bytes() -> List<u8> {
+  scenarios.read_file_bytes(file) else panic("there's no notebook")
+}
+
 fn saved() -> Notebook {
-  contents = scenarios.read_file_bytes(file) else panic("there's no notebook")
-  bytes.try_decode<Notebook>(contents) else panic("the notebook is damaged")
+  bytes.try_decode<Notebook>(saved_bytes()) else panic("the notebook is damaged")
 }
 
 test "a kept game that the rules refuse is left alone, and other peaches are saved" with scenarios {
@@ -412,5 +415,45 @@ test "whatever stops it as it saves, the notebook can be read and has all that i
     pages = saved().pages
     expect pages[78] == before.pages[78]
     expect pages[77] == before.pages[77] or pages[77].bookmark.moves.size == 4
+  })
+}
+
+test "once a damaged notebook is moved away, my games and bests are put in a new one"
+    with scenarios {
+  on_a_machine(() => {
+    window = Window.open()
+    _ = window.play(quick)
+    _ = window.press("Nww")
+    scenarios.wait(1s)
+    scenarios.write_file(file, "junk")
+    window.expect_to_show("The notebook isn't saving")
+    scenarios.remove_file(file)
+    scenarios.wait(1s)
+    expect not window.screen().contains("saving")
+
+    rows = window.press("p").lines().filter(line => line.contains("No. "))
+    expect rows.size == 2 and rows[0].contains("No. 78") and rows[1].contains("No. 77")
+    expect rows[1].contains("7 wells, {quick.plantings}")
+    _ = window.press("p")
+    expect window.quit() == ""
+
+    back = Window.open()
+    expect quick.has_settled_on(back.screen()) and quick.is_best_on(back.screen())
+    expect back.press("N").contains("No. 78, turn 2")
+  })
+}
+
+test "quitting just after an older copy has replaced the notebook loses nothing" with scenarios {
+  on_a_machine(() => {
+    window = Window.open()
+    _ = window.press("ss")
+    scenarios.wait(1s)
+    older = saved_bytes()
+    _ = window.press("R")
+    _ = window.play(quick)
+    scenarios.write_file(file, older)
+    expect window.quit() == ""
+    screen = Window.open().screen()
+    expect quick.has_settled_on(screen) and quick.is_best_on(screen)
   })
 }
