@@ -457,3 +457,82 @@ test "quitting just after an older copy has replaced the notebook loses nothing"
     expect quick.has_settled_on(screen) and quick.is_best_on(screen)
   })
 }
+
+type Side = Int where 0 <= it <= 1
+type Deed = wait | settle | restart | next_peach
+type Meddling = move_away | back_up | put_back | damage
+type Event = play(Side, Deed) | meddle(Meddling) | pause
+type Events = List<Event> where it.size <= 10
+
+// With no planting, every game on a peach has the same result.
+data Entry { number: u32, turn: Int, has_best: Bool }
+
+// Reads it from the sidebar.
+fn Window.entry(self) -> Entry {
+  screen = @screen()
+  (number, some(rest)) = (screen.cut_text("No. ").1 else "").cut_text(", turn ")
+    else panic("there's no game in\n{screen}")
+
+  Entry {
+    number: u32(number.to_int() else panic("it's a number")),
+    turn: rest.cut('\n').0.trim().to_int() else panic("it's a number"),
+    has_best: not screen.contains("Best: none yet"),
+  }
+}
+
+table keys_for(deed: Deed) -> Text {
+  :wait       => "."
+  :settle     => ".".repeat(300)
+  :restart    => "R"
+  :next_peach => "N"
+}
+
+// The windows start on neighboring peaches, so they often share one.
+test "whatever becomes of the file, it ends up with each peach's latest game and best, in order" (
+  events: Events,
+  is_killed: Bool,
+) with scenarios {
+  set_time_limit(120s)
+  on_a_machine(() => {
+    windows = [Window.open("77"), Window.open("78")]
+    var expected = List<Entry>(), backup: List<u8>? = none
+    for event in [Event.play(0, :wait), :play(1, :wait), :pause] + events {
+      match event {
+        :play(side, deed) => {
+          before = windows[side].entry()
+          _ = windows[side].press(keys_for(deed))
+          var now = windows[side].entry()
+          if deed == :next_peach or now == before { continue }
+          if expected.find_where(entry => entry.number == now.number) is some(at) {
+            if expected.remove(at).has_best { now.has_best = true }
+          }
+
+          expected.insert(0, now)
+        }
+        :meddle(:move_away) => scenarios.remove_file(file)
+        :meddle(:back_up) => backup = scenarios.read_file_bytes(file)
+        :meddle(:put_back) => if backup is some(older) { scenarios.write_file(file, older) }
+        :meddle(:damage) => scenarios.write_file(file, "junk")
+        :pause => scenarios.wait(1s)
+      }
+    }
+
+    if scenarios.read_file(file) == "junk" {
+      scenarios.wait(1s)
+      expect windows.all(window => window.screen().contains("saving"))
+      scenarios.remove_file(file)
+    }
+
+    if is_killed { scenarios.wait(1s) }
+    for window in windows {
+      if is_killed { window.process.signal(:kill) } else { expect window.quit() == "" }
+    }
+
+    pages = saved().pages.entry_list().sorted_by(page => -page.value.changed.micros())
+    expect expected == pages.map(page => Entry {
+      number: page.key,
+      turn: page.value.bookmark.moves.size,
+      has_best: page.value.best is not none,
+    })
+  })
+}
