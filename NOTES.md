@@ -19,6 +19,7 @@ None.
 13. Being killed never damages the notebook, and what couldn't be read is never overwritten.
 14. The game that `u` brings back is exactly the one that was cleared.
 15. Away from turn 0, one undo takes back a step, a planting, or a whole run of waiting, and no more.
+16. If no warning shows, quitting loses no game or best that this window has had, unless a later game or a better best replaced it.
 
 ## Other rules
 - The skin is 26 cells by 20. The mite walks, and roads connect, across sides and never across corners. Mold touches and spreads across both.
@@ -52,6 +53,8 @@ None.
 - A game comes back with the same spore in her hand and all of its undo, including the cleared game, and with nothing playing by itself.
 - `q`, Ctrl-C, Ctrl-Z and changing peaches lose nothing. Being killed loses the last second of play at most.
 - Two windows lose none of each other's bests, or games on other peaches. On the same peach, the game that changed last is kept, with its own window's cleared game, or none if that had none. A window shows the other's bests as they're set, but only takes up its game on opening that peach.
+- Whenever the notebook lacks the latest game or the best of a peach that this window has opened, the window puts it back, within a second and before it quits. That's the latest that it has seen, even if another window played it. Until it can, it warns, and the peach stays in the list.
+- Putting a game back doesn't make it any later. Peaches that the window never opened aren't put back.
 
 ### Bests
 - A result is a settled game's wells, its number of plantings, and the turn of its last planting, or 0. More wells is better, then fewer plantings, then the earlier turn. A tie keeps the old best. A peach's first result is a best, even with no wells.
@@ -63,4 +66,4 @@ None.
 
 ### Trouble
 - If the notebook can't be read or written, play goes on, and its games and bests last until I quit. If it couldn't be read at the start, nothing is saved until the next start, even if it's mended meanwhile. After any later trouble, saving is tried again all the while, and once it works, nothing is lost and nothing more is said.
-- If a kept game, cleared game or best isn't one that the rules give, that's found when its peach is opened. The peach then starts afresh, and isn't saved. Other peaches still are.
+- If a kept game, cleared game or best isn't one that the rules give, that's found when its peach is opened. The peach then starts afresh, and isn't saved for as long as that page is in the notebook. Other peaches still are. If such a page turns up for a peach that's been opened, the window keeps its own game, and the rest is the same. The sidebar warns on that peach alone, and the line after quitting always does.

@@ -33,6 +33,8 @@ Each peach that you've stepped or waited on keeps its latest game, the last one 
 
 It's the file `mite/notebook` under `$XDG_STATE_HOME`, or else under `~/.local/state`, and the game writes nothing outside that folder. It's saved about four times a second, and several windows can share it. If it can't be read or written, you can still play. The sidebar says that it isn't saving, and a line after you quit says where and why. A damaged notebook is left as it is, so to start a new one, move it away.
 
+If the notebook is moved away or replaced by an older copy during play, each window puts back the games and bests of the peaches that it has opened. So to go back to an older copy, or to an empty notebook, quit first. A window that couldn't read the notebook when it started saves nothing.
+
 ## What's proved
 The proofs cover the rules, and what each command does to the game in memory. The keys, the screen, and reading and writing the notebook's file are only tested. So is what Enter, `V` and `B` go on to play by themselves, though it's proved to obey the rules.
 
@@ -91,6 +93,7 @@ A kept game, its cleared game and its best are played through by the rules when 
 - That the wild colonies are of three different molds, that there's a spore of each of the four, and that the bruises cover as much skin as four should.
 - That a number always gives the same peach.
 - That every change reaches the file with the right time, and the right page comes back. The whole program is run on a simulated machine, with kills, several windows at once, a clock that's set back, and a disk that's full, failing or holds junk. The power is cut during saves.
+- That games and bests are put back. Two windows play at random while the file is moved away, damaged or replaced by an older copy.
 - That a notebook from before there were cleared games still opens.
 - What the list shows, its order, and which game opens with no number.
 - That starting and `p` take under a second with 1,000 peaches. Each took about 20 ms or less when it was measured, and a step took 1 to 2 ms.

@@ -1,12 +1,13 @@
 // Keeps the notebook in step with play. A change is noted in memory at once, and a task saves it
-// soon afterward, so that walking never waits for the disk.
+// soon afterward, so that walking never waits for the disk. If the file loses any of an opened
+// peach's page, that's saved again.
 import semaphore { Semaphore }
 import tasks
 import ./app { App }
 import ./contents { Contents, Row }
 import ./game { Layout }
 import ./notebook { Draft, Notebook, Page }
-import ./storage { Stored, Trouble }
+import ./storage { Trouble }
 
 // How often drafts are saved, and other windows' changes are read. Being killed may lose a second
 // of play at most, which has to cover the time that saving takes too.
@@ -15,7 +16,8 @@ pub const period = 250ms
 // What this window knows of the notebook.
 type Knowledge {
   stored: Notebook = Notebook { pages: Map() },  // as the file last was
-  drafts: Map<u32, Draft> = Map(),               // what the file doesn't have yet
+  opened: Map<u32, Layout> = Map(),              // the peaches whose pages it looks after
+  drafts: Map<u32, Draft> = Map(),               // what the file doesn't have
   refused: Set<u32> = Set(),                     // peaches whose pages in the file aren't sound
   trouble: Trouble? = none,                      // why the last exchange failed
   was_read: Bool = false,
@@ -66,6 +68,7 @@ fn Knowledge.page(self, number: u32) -> Page? {
 
 // A page can only be checked once its peach has been dealt.
 fn Knowledge.open(edit self, number: u32, layout: Layout) -> Page? {
+  @opened[number] = layout
   if @stored.pages.get(number) is some(page) and not page.is_sound(layout) { @refused.add(number) }
   @page(number)
 }
@@ -79,11 +82,16 @@ fn Knowledge.unsaved(self) -> List<Draft> {
   @drafts.values().filter(draft => not @refused.has(draft.number))
 }
 
-fn Knowledge.update(edit self, saved: [Draft], take stored: Stored) {
-  @refused.extend(stored.refused)
-  @stored = take stored.notebook
-  @trouble = none
+// Takes in what the file holds now. Returns true if there's something to put back.
+fn Knowledge.update(edit self, saved: [Draft], take stored: Notebook) -> Bool {
+  var must_put_back = false
+  for number in @opened.keys() {
+    if @review(number, stored) { must_put_back = true }
+  }
+
+  @stored = stored
   @was_read = true
+  if not must_put_back { @trouble = none }
 
   // She may have played on during the save.
   for draft in saved {
@@ -91,6 +99,29 @@ fn Knowledge.update(edit self, saved: [Draft], take stored: Stored) {
       _ = @drafts.swap_remove(draft.number)
     }
   }
+
+  must_put_back
+}
+
+// Looks at what has become of an opened peach's page. If the file has lost any of it, all that's
+// known of the peach is made a draft, with the time that it had, and this returns true.
+fn Knowledge.review(edit self, number: u32, stored: Notebook) -> Bool {
+  before: read Page? = @stored.pages.get(number)
+  now: read Page? = stored.pages.get(number)
+  if now == before { return false }
+
+  (known, layout) = (@page(number), @opened[number])
+  was_refused = @refused.swap_remove(number)
+  if now is some(page) {
+    if page != known and not page.is_sound(layout) {
+      @refused.add(number)
+    } else if not was_refused and not (before is some(earlier) and page.lacks(earlier)) {
+      return false
+    }
+  }
+
+  @drafts[number] = Draft { number, layout, page: known else return false }
+  true
 }
 
 fn Knowledge.report(edit self, take trouble: Trouble) { @trouble = trouble }
@@ -107,9 +138,12 @@ fn Knowledge.trouble_so_far(self) -> (Trouble?, u32?) { (@trouble, @refused.keys
 pub fn sync() {
   if Known.has_given_up() { return }
   semaphore.with_permit(Turns, () => {
-    drafts = Known.unsaved()
-    stored = storage.exchange(drafts) catch trouble { return Known.report(trouble) }
-    Known.update(drafts, stored)
+    // What the first exchange finds missing, the second puts back.
+    for _ in 0..2 {
+      drafts = Known.unsaved()
+      stored = storage.exchange(drafts) catch trouble { return Known.report(trouble) }
+      if not Known.update(drafts, stored) { return }
+    }
   }) catch _ {}  // The program is ending, and main syncs once more.
 }
 

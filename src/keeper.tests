@@ -536,3 +536,64 @@ test "whatever becomes of the file, it ends up with each peach's latest game and
     })
   })
 }
+
+test "a peach that I only looked at is put back, and one that I never opened isn't" with scenarios {
+  on_a_machine(() => {
+    first = Window.open()
+    _ = first.press("sssRNwwNd")
+    expect first.quit() == ""
+    before = saved()
+
+    second = Window.open()
+    _ = second.press("Np")
+    scenarios.remove_file(file)
+    scenarios.wait(1s)
+    expect saved().pages == Map.of_pairs([(77, before.pages[77]), (78, before.pages[78])])
+  })
+}
+
+test "until a game can be put back, it warns, and the peach stays in the list" with scenarios {
+  on_a_machine(() => {
+    window = Window.open()
+    _ = window.press("sssN")
+    scenarios.remove_file(file)
+    scenarios.set_disk_fault(:full)
+    window.expect_to_show("The notebook isn't saving")
+    expect window.press("p").contains("No. 77")
+
+    if each(true, false) {
+      scenarios.set_disk_fault(:ok)
+      expect window.quit() == "" and saved().pages[77].bookmark.moves.size == 3
+    } else {
+      expect window.quit().starts_with("mite: the notebook isn't saving")
+    }
+  })
+}
+
+test "a page that breaks the rules is never put back, and my game is once that has gone"
+    with scenarios {
+  on_a_machine(() => {
+    first = Window.open()
+    _ = first.press("sss")
+    scenarios.wait(1s)
+    var spoiled = saved()
+    spoiled.pages[77].bookmark.moves[1] = :plant(:blue)
+    scenarios.write_file(file, bytes.encode(spoiled))
+    first.expect_to_show("The notebook isn't saving")
+
+    // A window that opens it now has only the game that it starts afresh.
+    (window, turn) = if each(true, false) {
+      (first, 3)
+    } else {
+      expect first.quit().contains("breaks the rules")
+      second = Window.open()
+      _ = second.press("d")
+      (second, 1)
+    }
+
+    expect saved() == spoiled
+    scenarios.remove_file(file)
+    expect window.quit() == ""
+    expect Window.open().screen().contains("No. 77, turn {turn}")
+  })
+}

@@ -65,10 +65,19 @@ pub fn Page.is_sound(self, layout: Layout) -> Bool {
 // Keeps the later of the two games, and the better of the two bests.
 pub fn Page.absorb(edit self, other: Page) {
   claim has_absorbed(old self, other, self)
+  claim not @lacks(old self) and not @lacks(other)
 
   if @changed <= other.changed { (@bookmark, @changed) = (other.bookmark, other.changed) }
   if other.best is some(offered) and offered.improves_on(@best) { @best = offered }
   if other.is_listed { @is_listed = true }
+}
+
+// Says whether the other page has a later game, a better best, or a place in the list that this
+// one hasn't.
+pub fn Page.lacks(self, other: Page) -> Bool {
+  @changed < other.changed
+    or (other.best is some(offered) and offered.improves_on(@best))
+    or (other.is_listed and not @is_listed)
 }
 
 spec fn has_absorbed(before: Page, other: Page, after: Page) -> Bool {

@@ -10,11 +10,9 @@ pub data Trouble { message: Text }
 // How long to wait for another window to finish saving.
 const patience = 2s
 
-// What the file holds, and which drafts were left out because their peaches' pages aren't sound.
-pub data Stored { notebook: Notebook, refused: List<u32> = [] }
-
-// Adds the drafts to whatever the file holds by now. With no drafts, this only reads.
-pub fn exchange(drafts: [Draft]) -> Stored fails Trouble {
+// Adds the drafts to whatever the file holds by now, and returns that. With no drafts, this only
+// reads. A draft is left out if its peach's page isn't sound.
+pub fn exchange(drafts: [Draft]) -> Notebook fails Trouble {
   place = folder() catch e { fail Trouble { message: "{e}" } }
   {
     // Reading a pipe would wait for ever.
@@ -39,26 +37,23 @@ pub fn trouble_with_peach(number: u32) -> Trouble {
   Trouble { message: "{file_in(place).display()}: what's kept for peach {number} breaks the rules" }
 }
 
-fn load(place: Path) -> Stored {
+fn load(place: Path) -> Notebook {
   contents = io.read(file_in(place)) catch io.Error { reason: :missing, .. } {
-    return Stored { notebook: decoded(place, none) }
+    return decoded(place, none)
   }
 
-  Stored { notebook: decoded(place, contents) }
+  decoded(place, contents)
 }
 
-fn save(place: Path, drafts: [Draft]) -> Stored {
+fn save(place: Path, drafts: [Draft]) -> Notebook {
   if not io.exists(place) { io.make_folders(place) }
 
-  var stored: Stored? = none
+  var stored: Notebook? = none
   io.update(file_in(place), wait: patience, contents => {
-    var notebook = decoded(place, contents), refused = List<u32>()
-    for draft in drafts {
-      if not notebook.enter(draft) { refused.push(draft.number) }
-    }
-
+    var notebook = decoded(place, contents)
+    for draft in drafts { _ = notebook.enter(draft) }
     encoded = bytes.encode(notebook)
-    stored = Stored { notebook, refused }
+    stored = notebook
     encoded
   })
 

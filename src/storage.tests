@@ -17,7 +17,7 @@ test "the notebook is under XDG_STATE_HOME, or else under the home folder, and n
   (state, expected) =
     each<(Text?, Text)>((none, file), ("", file), ("state", "state/mite/notebook"))
   if state is some(name) { Env.vars["XDG_STATE_HOME"] = name }
-  expect exchange([]).notebook.pages.is_empty() and Fs.files.is_empty()
+  expect exchange([]).pages.is_empty() and Fs.files.is_empty()
   _ = exchange([draft(1, 3)])
   expect Fs.files.keys() == [expected]
 }
@@ -26,7 +26,7 @@ test "what's saved is read back, beside what was there" {
   (first, second) = (draft(1, 3), draft(77, 218))
   _ = exchange([first])
   saved = exchange([second])
-  expect saved.notebook.pages == Map.of_pairs([(1, first.page), (77, second.page)])
+  expect saved.pages == Map.of_pairs([(1, first.page), (77, second.page)])
   expect exchange([]) == saved
 }
 
@@ -37,7 +37,7 @@ const older_notebook = "812f3e64184d8438144c51b2aee2dfe0011e85cbdef17c6406843407
 
 test "a notebook from before there were cleared games still opens, and can be added to" {
   Fs.files[file] = codec.from_hex(older_notebook) else panic("it's hex")
-  pages = exchange([]).notebook.pages
+  pages = exchange([]).pages
   var app = App.new(77)
   app.resume(pages[77])
   expect app.game.turn == 5 and app.in_hand == :blue and pages[77].bookmark.cleared is none
@@ -45,8 +45,7 @@ test "a notebook from before there were cleared games still opens, and can be ad
 
   added = draft(1, 3)
   _ = exchange([added])
-  expect exchange([]).notebook.pages
-    == Map.of_pairs([(77, pages[77]), (78, pages[78]), (1, added.page)])
+  expect exchange([]).pages == Map.of_pairs([(77, pages[77]), (78, pages[78]), (1, added.page)])
 }
 
 test "a file that can't be read is never overwritten" {
@@ -66,7 +65,7 @@ test "a power cut during a save leaves the old notebook or the new" {
   before = exchange([draft(1, 3), draft(5, 3)])
   newer = draft(1, 4)
   var after = copy before
-  after.notebook.pages[1] = newer.page
+  after.pages[1] = newer.page
 
   Disk.power_loss_after = each(0..12)
   _ = exchange([newer]) catch _ {}

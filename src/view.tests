@@ -787,7 +787,7 @@ test "Ctrl-Z saves first, whatever is on the screen" {
   _ = window.press("sss" + each("", "?", "\r"))
   _ = window.resize(each((80, 24), (79, 24)))
   _ = window.press("\x1a")
-  expect storage.exchange([]).notebook.pages[77].bookmark == window.app.bookmark()
+  expect storage.exchange([]).pages[77].bookmark == window.app.bookmark()
 }
 
 // The lines that have anything on them, with one space between words.
