@@ -1067,3 +1067,40 @@ test "the reason for a refused key comes before the offer" {
   expect refused.contains(reason) and offer_on(refused) is none
   expect window.press("u") == before
 }
+
+// Opens peach 77 in a new window, as the notebook has it.
+fn Window.reopened() -> Window {
+  var window = Window.new()
+  keeper.resume(edit window.app)
+  window
+}
+
+test "a slip on V doesn't cost me my game, even though it takes two Rs to clear it" {
+  var window = Window.new()
+  _ = window.press("ssdddV")
+  window.wait(beat)
+  expect window.app.game.turn == 1 and offer_on(window.press("RR")) == 5
+  expect holds_blue_at_turn_5(window.press("u"))
+}
+
+test "nor does watching V or B to the end, even if I leave and come back" {
+  var window = Window.new()
+  (key, last_turn) = each(("V", 157), ("B", 184))
+  if key == "B" { _ = window.play(quick) }
+  _ = window.press("Rssddd{key}")
+  expect window.watch().contains("No. 77, turn {last_turn}")
+  if each(false, true) { window = Window.reopened() }
+  expect offer_on(window.press("R")) == 5 and holds_blue_at_turn_5(window.press("u"))
+}
+
+test "one wait makes the solution mine to remember, but it still doesn't count" {
+  var window = Window.new()
+  _ = window.press("ssdddV")
+  expect window.watch().contains("No. 77, turn 157")
+  expect window.press("u.").contains("No. 77, turn 75") and offer_on(window.press("R")) == 75
+  _ = window.press("u\r")
+  text = window.watch()
+  expect ["reach 7 of 7", "This game doesn't count", "Best: none yet"].all(
+    part => text.contains(part)
+  )
+}
