@@ -1104,3 +1104,119 @@ test "one wait makes the solution mine to remember, but it still doesn't count" 
     part => text.contains(part)
   )
 }
+
+table Spell  | beats: Int {
+  no_time    | 0
+  one_move   | 1
+  a_while    | 20
+  to_the_end | 300
+}
+
+// Something that I do. What plays by itself is stopped after its spell.
+type Doing =
+  | step
+  | wait
+  | plant
+  | settle(Spell)
+  | hold
+  | undo
+  | undo_all
+  | restart
+  | solution(Spell)
+  | best(Spell)
+  | leave
+
+type Doings = List<Doing> where it.size <= 12
+
+fn Window.watch_for(edit self, key: Str, spell: Spell) {
+  _ = @press(key)
+  for _ in 0..spell.beats {
+    if @app.autoplay is not none { @wait(beat) }
+  }
+
+  _ = @press("x")
+}
+
+fn Window.carry_out(edit self, doing: Doing) {
+  match doing {
+    :step => _ = @press("s")
+    :wait => _ = @press(".")
+    :plant => _ = @press(" ")
+    :settle(spell) => @watch_for("\r", spell)
+    :hold => _ = @press("1")
+    :undo => _ = @press("u")
+    :undo_all => while @app.game.turn > 0 { _ = @press("u") }
+    :restart => _ = @press("R")
+    :solution(spell) => @watch_for("V", spell)
+    :best(spell) => @watch_for("B", spell)
+    :leave => self = Window.reopened()
+  }
+}
+
+// What a game is, to someone who has watched the keys.
+data Account { moves: List<Action>, is_mine: Bool }
+
+// Follows the game on the screen and the remembered one. It takes only the moves from the program.
+data Onlooker { game: Account, remembered: Account? }
+
+fn Onlooker.see(edit self, doing: Doing, moves: [Action]) {
+  match doing {
+    :step | :wait | :plant | :settle(_) => if moves.size > @game.moves.size { @game.is_mine = true }
+    :undo => if @game.moves.is_empty() and @remembered.take() is some(back) { @game = back }
+    :restart | :solution(_) | :best(_) => {
+      if not @game.moves.is_empty() and (@game.is_mine or @remembered is none) {
+        @remembered = @game
+      }
+
+      @game.is_mine = false
+    }
+    :hold | :undo_all | :leave => {}
+  }
+
+  @game.moves = copy moves
+}
+
+// Does these things on a peach with a best, and checks the window after each.
+fn look_on(doings: [Doing], check: fn(edit Window, Onlooker)) {
+  var window = Window.reopened()
+  _ = window.press(poor.keys + ".".repeat(194) + "Rssddd")
+  var onlooker = Onlooker {
+    game: Account { moves: window.app.bookmark().moves, is_mine: true },
+    remembered: window.app.cleared.map(cleared => Account { moves: cleared.moves, is_mine: true }),
+  }
+
+  for doing in doings {
+    window.carry_out(doing)
+    onlooker.see(doing, window.app.bookmark().moves)
+    check(edit window, onlooker)
+  }
+}
+
+fn expect_to_remember(doings: [Doing]) {
+  look_on(doings, (edit window, onlooker) => {
+    expect window.app.cleared?.moves == onlooker.remembered?.moves
+  })
+}
+
+test "whatever I do, the game that's remembered is only replaced by one that I played in" (
+  doings: Doings,
+) {
+  expect_to_remember(doings)
+}
+
+const interludes: List<Doing> = [
+  :step,
+  :wait,
+  :plant,
+  :settle(:no_time),
+  :settle(:one_move),
+  :hold,
+  :undo,
+  :leave,
+]
+
+test "that holds whichever one thing I do between watching a game and clearing it" {
+  set_time_limit(120s)
+  spell = each(Spell.a_while, Spell.to_the_end)
+  expect_to_remember([each(Doing.solution(spell), Doing.best(spell)), each(interludes), :restart])
+}
