@@ -1,7 +1,7 @@
 # Notes
 
 ## Open questions about the spec
-None.
+- Is a game that `V` or `B` began still mine once I've undone all of my own moves in it? It's taken to be, since I have played in it. So clearing it replaces the remembered game.
 
 ## Rules that must always hold
 1. Different molds never touch, even at a corner, so there's always a bare strip between them.
@@ -20,6 +20,7 @@ None.
 14. The game that `u` brings back is exactly the one that was cleared.
 15. Away from turn 0, one undo takes back a step, a planting, or a whole run of waiting, and no more.
 16. If no warning shows, quitting loses no game or best that this window has had, unless a later game or a better best replaced it.
+17. Only watching a game never costs me the one that's remembered.
 
 ## Other rules
 - The skin is 26 cells by 20. The mite walks, and roads connect, across sides and never across corners. Mold touches and spreads across both.
@@ -44,6 +45,9 @@ None.
 
 ### The cleared game
 - A peach remembers the last game that `R`, `V` or `B` cleared, however much is played afterward. A key that clears no moves leaves it alone: `R`, `V` or `B` at turn 0, and `B` with no best.
+- A game that `V` or `B` began, and in which I haven't stepped, waited or planted myself, never takes the place of a remembered game, even after quitting or changing peaches. With nothing remembered, it's remembered like any other.
+- Enter is my own waiting, once a turn of it has passed. Undoing, holding a spore, stopping the playing and a key that's refused don't make a game mine.
+- An older notebook doesn't say who played a game. It's taken as only watched if it doesn't count and `V` would have made just those moves, and otherwise as mine.
 - At turn 0, undo brings it back and uses it up. It has the same moves to undo and the same spore in her hand, and counts only if it did before. Nothing is playing by itself, and a settled game isn't announced as a new best. Undo never changes peaches.
 - At turn 0, the bottom line offers it and gives its turn, unless something is playing by itself or a key has been refused.
 

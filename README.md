@@ -20,7 +20,7 @@ Dots show where the roads will end up: `::` if they'll join the nest, and `.` if
 | Space | Plant the spore that she's holding |
 | `.` | Wait a turn |
 | Enter | Wait until the peach has settled |
-| `u` or Backspace | Undo. At turn 0, bring back the last game that `R`, `V` or `B` cleared |
+| `u` or Backspace | Undo. At turn 0, bring back the last game that `R`, `V` or `B` cleared. One that you only watched never takes another's place |
 | `m` | Switch between the round peach and a flat map of the whole skin |
 | `R`, `N` | Restart, or go on to the next peach |
 | `V` | Restart, and watch a solution. Any key takes over from it |
@@ -57,8 +57,9 @@ The proofs cover the rules, and what each command does to the game in memory. Th
 **Undo and restarting**
 - Undo puts the peach, the mite and her pouch back as they were before her last step, planting or run of waiting. The spore in her hand may differ.
 - Restarting gives the game as it was dealt.
-- When `R`, `V` or `B` clears any moves, that game is remembered in place of the last one. Nothing else replaces it while the peach is open, however much is played.
-- At turn 0, undo brings back exactly that game, and uses it up. It has the same moves to undo and the same spore in hand, and counts or not as it did before. Nothing is playing by itself, and it isn't a new best.
+- When `R`, `V` or `B` clears any moves, that game is remembered in place of the last one, unless it was only watched and there is a last one. Nothing else replaces it while the peach is open, however much is played.
+- A move that `V` or `B` makes, including the waiting at the end, leaves a game only watched. Her own step, wait or planting makes it hers, and so does Enter's waiting. Undoing some of it, holding a spore, stopping the playing and a refused move change neither.
+- At turn 0, undo brings back exactly the remembered game, and uses it up. It has the same moves to undo and the same spore in hand, and counts or not as it did before. Nothing is playing by itself, and it isn't a new best.
 
 **The score and the forecast**
 - The score is exactly the number of wells that a walk over bare cells joins to the nest.
@@ -88,6 +89,7 @@ A kept game, its cleared game and its best are played through by the rules when 
 - That every mark stands out from its cell, with 16, 256 or all colors.
 - That the four molds have different colors in each of those palettes, on the flat map and in the sidebar, and that with all colors a spore's is nearest to its own colony's. Which color each thing has isn't tested beyond that.
 - What each key does, which spore comes into her hand, the reason that's given for a refusal, and playing by itself after Enter, `V` or `B`.
+- That the keys lead to the right game being remembered. Random play is compared with an onlooker's account of it.
 - When the bottom line offers the cleared game, and the turn that it gives.
 - That a small window pauses the game. Games that are interrupted at random are compared with ones that aren't.
 - That the wild colonies are of three different molds, that there's a spore of each of the four, and that the bruises cover as much skin as four should.

@@ -32,9 +32,10 @@ fn Outlook.of(game: Game) -> Outlook {
 
 // What's being played for her, one action on each tick.
 pub type Autoplay =
-  | solving                  // follows the puzzle's solution, and then goes on to `settling`
+  | solving                  // follows the puzzle's solution, and then goes on to `finishing`
   | replaying(List<Action>)  // the same for her best game, as it was when she asked for it
-  | settling                 // waits until the game is over
+  | finishing                // waits until the game that she's watching is over
+  | settling                 // the same when she asks for it, so the waiting is her own
 
 // Why a key did nothing.
 pub type Rebuff = refused(Refusal) | no_best
@@ -54,7 +55,8 @@ pub type App {
   pub readonly best: Finished? = none,
   pub readonly is_new_best: Bool = false,  // whether her last move set it
   pub readonly counts: Bool = true,        // false once she has asked for the solution
-  pub readonly cleared: Cleared? = none,   // the last game that a restart cleared
+  is_watched: Bool = false,                // V or B made its moves, and she has made none since
+  pub readonly cleared: Cleared? = none,   // the game that a restart cleared, for undo
 }
   // She plays the peach that was dealt for this number, so all that `pick` claims is true of it.
   claim @puzzle == orchard.pick(@number)
@@ -83,6 +85,16 @@ pub type App {
     deal,
     resume,
   ] { @cleared == old @cleared }
+
+  // Only watching a game never costs her the one that's remembered.
+  claim every method except [undo, bring_back, next_peach, deal, resume] {
+    if old @is_watched and old @cleared is not none { @cleared == old @cleared }
+  }
+
+  // A game that she has only watched stays that way until it gains a move or loses them all.
+  claim every method except [undo, bring_back, resume] {
+    if @history == old @history and not @history.is_empty() { @is_watched == old @is_watched }
+  }
 
   // A best is the true result of a game on this peach, and it never gets worse.
   claim if @best is some(best) { is_true(@puzzle.layout, best) }
@@ -197,7 +209,7 @@ pub fn App.show_best(edit self) {
     return
   }
 
-  // The waiting at its end is left to `settling`, which is quicker.
+  // The waiting at its end is left to `finishing`, which is quicker.
   var moves = copy best.moves
   while moves.last() == :wait { _ = moves.pop() }
   @restart()
@@ -212,12 +224,22 @@ pub fn App.stop_autoplay(edit self) {
 }
 
 pub fn App.tick(edit self) {
+  // The moves that V and B make are only watched, to the very end. Enter's waiting is her own.
+  claim if @history != old @history { @is_watched == (old @autoplay != :settling) }
+  claim if @autoplay == :settling { old @autoplay == :settling }
+
   if @next_scripted_action() is some(action) {
     // Taking a spore in hand gets a tick of its own, so that its roads show before it's planted.
-    if action is :plant(mold) and @in_hand != mold { @choose(mold) } else { @act(action) }
-  } else if @autoplay is not none {
+    if action is :plant(mold) and @in_hand != mold {
+      @choose(mold)
+    } else {
+      @act(action, is_watched: true)
+    }
+  } else if @autoplay == :settling {
     @wait()
-    @autoplay = :settling
+  } else if @autoplay is not none {
+    @act(:wait, is_watched: true)
+    @autoplay = :finishing
   }
 
   if @game.is_over() { @autoplay = none }
@@ -227,7 +249,7 @@ fn App.next_scripted_action(self) -> Action? {
   match try @autoplay {
     :solving => @puzzle.solution.get(@history.size)
     :replaying(moves) => moves.get(@history.size)
-    :settling => none
+    :finishing | :settling => none
   }
 }
 
@@ -241,6 +263,10 @@ pub fn App.undo(edit self) {
     is_playing(self, cleared) and @cleared is none and @autoplay is none and not @is_new_best
   } else {
     has_taken_back(old @history, @history) and @counts == old @counts and @cleared == old @cleared
+  }
+
+  claim if not (old @history).is_empty() and not @history.is_empty() {
+    @is_watched == old @is_watched
   }
 
   var history = copy @history
@@ -257,6 +283,7 @@ fn App.bring_back(edit self) {
   @go_back_to(cleared.moves)
   @in_hand = cleared.in_hand
   @counts = cleared.counts
+  @is_watched = cleared.is_watched
 }
 
 pub fn App.restart(edit self) {
@@ -264,8 +291,13 @@ pub fn App.restart(edit self) {
   claim never panics
   claim has_cleared(old self, self) and @counts
 
-  if not @history.is_empty() {
-    @cleared = Cleared { moves: @history, in_hand: @in_hand, counts: @counts }
+  if not @history.is_empty() and (@cleared is none or not @is_watched) {
+    @cleared = Cleared {
+      moves: @history,
+      in_hand: @in_hand,
+      counts: @counts,
+      is_watched: @is_watched,
+    }
   }
 
   proof game.a_prefix_can_be_played(@puzzle.layout, @history, 0)
@@ -295,6 +327,7 @@ pub fn App.bookmark(self) -> Bookmark {
     counts: @counts,
     is_settled: @game.is_over(),
     cleared: @cleared,
+    is_watched: @is_watched,
   }
 }
 
@@ -305,15 +338,28 @@ pub fn App.page(self, changed: Moment) -> Page {
 // Takes up the game that the notebook has kept for this peach.
 pub fn App.resume(edit self, page: Page) {
   require page.is_sound(@puzzle.layout)
-  claim @bookmark() == page.bookmark and @autoplay is none and @number == old @number
+  claim @bookmark()
+    == Bookmark { ..page.bookmark, is_watched: page.bookmark.is_watched else @is_watched }
+  claim @autoplay is none and @number == old @number
   claim if old @best is none { @best == page.best }
 
   @autoplay = none
   @go_back_to(page.bookmark.moves)
   @in_hand = page.bookmark.in_hand
   @counts = page.bookmark.counts
+  @is_watched = page.bookmark.is_watched else @could_be_watched_solution()
   @cleared = page.bookmark.cleared
   if page.best is some(best) { @learn_best(best) }
+}
+
+// Says whether V could have made all of this game's moves. If it was really hers, V can make them
+// again, so it's safe to take it as watched.
+fn App.could_be_watched_solution(self) -> Bool {
+  for index, action in @history {
+    if action != (@puzzle.solution.get(index) else :wait) { return false }
+  }
+
+  not @counts and not @history.is_empty()
 }
 
 // Takes a best from the notebook, if it's true and beats hers.
@@ -335,6 +381,7 @@ fn App.go_back_to(edit self, take history: List<Action>) {
   @outlook = Outlook.of(@game)
   @rebuff = none
   @is_new_best = false
+  if @history.is_empty() { @is_watched = false }
   if @in_hand is some(mold) and not @game.pouch.has(mold) { @in_hand = none }
 }
 
@@ -346,11 +393,12 @@ spec fn has_same_game(before: App, after: App) -> Bool {
   after.puzzle == before.puzzle and after.history == before.history
 }
 
-// She's back at the start, and the game that she had is remembered, unless it had no moves.
+// She's back at the start, and the game that she had is remembered, unless it had no moves, or she
+// only watched it and another is remembered.
 spec fn has_cleared(before: App, after: App) -> Bool {
   after.puzzle == before.puzzle
     and after.history.is_empty()
-    and if before.history.is_empty() {
+    and if before.history.is_empty() or (before.is_watched and before.cleared is not none) {
       after.cleared == before.cleared
     } else {
       after.cleared is some(cleared) and is_playing(before, cleared)
@@ -358,7 +406,10 @@ spec fn has_cleared(before: App, after: App) -> Bool {
 }
 
 spec fn is_playing(app: App, game: Cleared) -> Bool {
-  app.history == game.moves and app.in_hand == game.in_hand and app.counts == game.counts
+  app.history == game.moves
+    and app.in_hand == game.in_hand
+    and app.counts == game.counts
+    and app.is_watched == game.is_watched
 }
 
 // The last step or planting is gone, or else all of the waiting at the end.
@@ -371,14 +422,16 @@ spec fn has_taken_back(before: [Action], after: [Action]) -> Bool {
     }
 }
 
-// The action was played and recorded if the rules allow it. Otherwise the game is as it was.
+// The action was played and recorded as her own if the rules allow it. Otherwise the game is as it
+// was.
 spec fn has_tried(before: App, action: Action, after: App) -> Bool {
   after.puzzle == before.puzzle
     and after.history
       == if is_allowed(before.game, action) { before.history + [action] } else { before.history }
+    and after.is_watched == (before.is_watched and not is_allowed(before.game, action))
 }
 
-fn App.act(edit self, action: Action) {
+fn App.act(edit self, action: Action, is_watched: Bool = false) {
   // Whoever is playing, what's planted is the spore that she's holding, whose roads are shown.
   proved require if action is :plant(mold) { @in_hand == mold }
 
@@ -402,6 +455,7 @@ fn App.act(edit self, action: Action) {
 
   @rebuff = none
   @history.push(action)
+  @is_watched = is_watched
   @outlook = Outlook.of(@game)
   if action is :plant(_) { @in_hand = none }
   if @game.pouch.size > carried { @in_hand = @game.pouch.last() }

@@ -165,3 +165,18 @@ test "a best from the notebook is only believed if its moves give its result" {
   app.learn_best(best)
   expect app.best == best
 }
+
+test "if an older notebook doesn't say who played, a game that V could have is taken as watched" {
+  (ticks, steps, is_watched) = each((2, 0, true), (1000, 0, true), (2, 1, false))
+  var left = holding_green(), back = App.new(1)
+  left.show_solution()
+  for _ in 0..ticks { left.tick() }
+  left.stop_autoplay()
+  for _ in 0..steps { left.walk(:up) }
+
+  var page = left.page(Moment.epoch())
+  page.bookmark.is_watched = none
+  back.resume(page)
+  back.restart()
+  expect back.cleared?.moves == if is_watched { holding_green().history } else { left.history }
+}

@@ -23,7 +23,7 @@ pub fn advice(app: App) -> Text {
   if game.is_over() { return verdict(game) }
   if app.autoplay == :solving { return "Here's one way to reach every well. Any key stops." }
   if app.autoplay is some(:replaying(_)) { return "Here's your best game. Any key takes over." }
-  if app.autoplay == :settling { return "The peach is settling. Any key stops." }
+  if app.autoplay is some(:finishing | :settling) { return "The peach is settling. Any key stops." }
   if app.rebuff is some(:refused(reason)) and not is_stuck(game) { return explanation(reason) }
   if game.turn == 0 and app.cleared is some(cleared) {
     return "u brings back the game that you cleared at turn {turns_in(cleared.moves)}."

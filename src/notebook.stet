@@ -5,7 +5,7 @@ import ./peach { Mold }
 import ./results { Finished, is_kept_or_beaten, is_true }
 
 // A game as it was just before a restart, which undo can bring back.
-pub data Cleared { moves: List<Action>, in_hand: Mold?, counts: Bool }
+pub data Cleared { moves: List<Action>, in_hand: Mold?, counts: Bool, is_watched: Bool = false }
 
 // A game as she left it.
 pub data Bookmark {
@@ -14,6 +14,7 @@ pub data Bookmark {
   counts: Bool,
   is_settled: Bool,  // kept, like a best's result, because the list has no time to deal each peach
   cleared: Cleared? = none,
+  is_watched: Bool? = none,  // none if it's from a notebook that didn't record this
 }
 
 pub data Page {

@@ -106,7 +106,7 @@ fn rules_dialog(edit app: App) {
 
 table tick_period(autoplay: Autoplay) -> Duration {
   :solving or :replaying(_) => 180ms
-  :settling                 => 30ms
+  :finishing or :settling   => 30ms
 }
 
 fn run_autoplay(edit app: App) {

@@ -8,6 +8,7 @@ import ./orchard
 import ./game { Action, Game }
 import ./samples { Sample, at_home, four, poor, quick, slow }
 import ./notebook { Draft }
+import ./results { Finished }
 import ./routes
 import ./storage
 
@@ -1179,7 +1180,11 @@ fn Onlooker.see(edit self, doing: Doing, moves: [Action]) {
 // Does these things on a peach with a best, and checks the window after each.
 fn look_on(doings: [Doing], check: fn(edit Window, Onlooker)) {
   var window = Window.reopened()
-  _ = window.press(poor.keys + ".".repeat(194) + "Rssddd")
+  _ = window.press(poor.keys)
+  best =
+    Finished.of(window.app.layout(), window.app.bookmark().moves + List.filled(194, Action.wait))
+  window.app.learn_best(best else panic("it has settled"))
+  _ = window.press("Rssddd")
   var onlooker = Onlooker {
     game: Account { moves: window.app.bookmark().moves, is_mine: true },
     remembered: window.app.cleared.map(cleared => Account { moves: cleared.moves, is_mine: true }),
@@ -1219,4 +1224,11 @@ test "that holds whichever one thing I do between watching a game and clearing i
   set_time_limit(120s)
   spell = each(Spell.a_while, Spell.to_the_end)
   expect_to_remember([each(Doing.solution(spell), Doing.best(spell)), each(interludes), :restart])
+}
+
+test "with nothing remembered, a game that I only watched is, and the next one doesn't replace it" {
+  var window = Window.new()
+  window.watch_for("V", :one_move)
+  window.watch_for("V", :to_the_end)
+  expect offer_on(window.press("R")) == 1
 }

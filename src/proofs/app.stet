@@ -15,6 +15,7 @@ pub fn comes_back(left: App, changed: Moment) -> Bool {
     and back.history == left.history
     and back.in_hand == left.in_hand
     and back.counts == left.counts
+    and back.is_watched == left.is_watched
     and back.cleared == left.cleared
     and back.best == left.best
     and back.autoplay is none
@@ -24,6 +25,7 @@ pub type ClearingKey = restart | solution | best
 
 pub fn is_brought_back(before: App, key: ClearingKey) -> Bool {
   require before.game.turn > 0, key != :best or before.best is not none
+  require before.cleared is none or not before.is_watched
   claim result
 
   var app = copy before
@@ -39,6 +41,7 @@ pub fn is_brought_back(before: App, key: ClearingKey) -> Bool {
     and app.history == before.history
     and app.in_hand == before.in_hand
     and app.counts == before.counts
+    and app.is_watched == before.is_watched
     and app.best == before.best
     and app.autoplay is none
     and not app.is_new_best
