@@ -597,3 +597,28 @@ test "a page that breaks the rules is never put back, and my game is once that h
     expect Window.open().screen().contains("No. 77, turn {turn}")
   })
 }
+
+test "with one bit of the notebook changed, it warns, shows nothing of it, and leaves it"
+    with scenarios {
+  on_a_machine(() => {
+    first = Window.open()
+    _ = first.play(quick)
+    _ = first.press("Rss")
+    expect first.quit() == ""
+
+    // This bit makes the peach's number 76.
+    var damaged = saved_bytes()
+    damaged[(damaged.find_bytes([0x18, 77]) else panic("77 is written so")) + 1] ^= 1
+    scenarios.write_file(file, damaged)
+
+    window = Window.open()
+    expect ["No. 77, turn 0", "Best: none yet", "The notebook isn't saving"].all(
+      text => window.screen().contains(text)
+    )
+    expect window.press("p").contains("NOTEBOOK: 0 peaches")
+    _ = window.press("pss")
+    expect window.quit()
+      == "mite: the notebook isn't saving: {file}: it's damaged, or isn't a notebook\n"
+    expect saved_bytes() == damaged
+  })
+}
