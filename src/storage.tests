@@ -1,6 +1,7 @@
 import codec
 import system { FakeDisk }
 import ./app { App }
+import ./notebook { Page }
 import ./samples { at_home }
 
 with Env = at_home(), Fs, Disk, FileInfo, FileControl = FakeDisk.new()
@@ -59,6 +60,36 @@ test "a file that can't be read is never overwritten" {
     expect exchange(drafts) fails Trouble { .. }
     expect Fs.files.keys() == [file] and Fs.files[file] == damaged
   }
+}
+
+type Pages = List<(u32, Page)> where it.size <= 3
+
+fn expect_every_changed_bit_to_show(drafts: [Draft]) {
+  whole = copy Fs.files[file]
+  for at in 0..whole.size {
+    for bit in 0..8 {
+      var damaged = copy whole
+      damaged[at] ^= 1 << bit
+      Fs.files[file] = damaged
+      expect exchange(drafts) fails Trouble { message: "{file}: it's damaged, or isn't a notebook" }
+      expect Fs.files[file] == damaged
+    }
+  }
+}
+
+test "whatever has been saved, any one changed bit makes the notebook damaged" (pages: Pages) {
+  first = draft(77, 2)
+  _ = exchange([first] + pages.map(((number, page)) => Draft { ..first, number, page }))
+  expect_every_changed_bit_to_show([])
+}
+
+test "an older notebook is left as it is until it's saved, and then any changed bit shows" {
+  older = codec.from_hex(older_notebook) else panic("it's hex")
+  Fs.files[file] = older
+  _ = exchange([])
+  expect Fs.files[file] == older
+  _ = exchange([draft(1, 3)])
+  expect_every_changed_bit_to_show([draft(1, 4)])
 }
 
 test "a power cut during a save leaves the old notebook or the new" {
