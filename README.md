@@ -33,6 +33,8 @@ Each peach that you've stepped or waited on keeps its latest game, the last one 
 
 It's the file `mite/notebook` under `$XDG_STATE_HOME`, or else under `~/.local/state`, and the game writes nothing outside that folder. It's saved about four times a second, and several windows can share it. If it can't be read or written, you can still play. The sidebar says that it isn't saving, and a line after you quit says where and why. A damaged notebook is left as it is, so to start a new one, move it away.
 
+The notebook has a checksum, so any one changed bit makes it a damaged notebook: you're warned, nothing in it is shown, and it's left as it is. Older notebooks still open, and get this protection once they're next saved. After that, an older build of the game calls them damaged.
+
 If the notebook is moved away or replaced by an older copy during play, each window puts back the games and bests of the peaches that it has opened. So to go back to an older copy, or to an empty notebook, quit first. A window that couldn't read the notebook when it started saves nothing.
 
 ## What's proved
@@ -71,6 +73,7 @@ The proofs cover the rules, and what each command does to the game in memory. Th
 - `V` stops a game counting, and playing on or taking moves back doesn't make it count again. After `R`, or `B` with a best, it counts. That a new peach's game counts, and that only `V` stops your own from counting, is only tested.
 - Writing a game down and taking it up again changes nothing. It has the same moves to undo, cleared game, spore in hand and best, and counts or not as it did before. Nothing is playing by itself.
 - When a game is added to the notebook, its peach keeps the later of the two games and the better of the two bests, and no other peach changes. If what was kept for that peach breaks the rules, it's left as it is.
+- The bytes that a notebook is turned into read back as that notebook. If any one of them is changed, in one bit or more, they don't read at all.
 - The row that's chosen in the list is among those in view.
 
 **Dealing**
@@ -96,6 +99,7 @@ A kept game, its cleared game and its best are played through by the rules when 
 - That a number always gives the same peach.
 - That every change reaches the file with the right time, and the right page comes back. The whole program is run on a simulated machine, with kills, several windows at once, a clock that's set back, and a disk that's full, failing or holds junk. The power is cut during saves.
 - That games and bests are put back. Two windows play at random while the file is moved away, damaged or replaced by an older copy.
-- That a notebook from before there were cleared games still opens.
+- That a file with any one bit changed is called damaged, and is left as it is.
+- That notebooks from before there were cleared games or checksums still open.
 - What the list shows, its order, and which game opens with no number.
 - That starting and `p` take under a second with 1,000 peaches. Each took about 20 ms or less when it was measured, and a step took 1 to 2 ms.

@@ -1,5 +1,5 @@
 // These tests run several copies of the real program, on a simulated machine with one disk.
-import bytes
+import codec
 import sim
 import extra/tui
 import server/scenarios { HostProcess, becomes_true, start_command }
@@ -7,6 +7,7 @@ import ./game { Action }
 import ./main
 import ./notebook { Bookmark }
 import ./samples { Sample, four, poor, quick, slow }
+import ./seal
 
 fn on_a_machine(story: fn()) {
   scenarios.run(main.main, autostart: false, settings: ["XDG_STATE_HOME=state"], story)
@@ -225,7 +226,7 @@ test "a game that couldn't be read at the start isn't overwritten once it can be
     first = Window.open()
     _ = first.press("sss")
     expect first.quit() == ""
-    whole = bytes.encode(saved())
+    whole = seal.encode(saved())
 
     scenarios.write_file(file, "junk")
     second = Window.open()
@@ -279,7 +280,7 @@ fn saved_bytes() -> List<u8> {
 }
 
 fn saved() -> Notebook {
-  bytes.try_decode<Notebook>(saved_bytes()) else panic("the notebook is damaged")
+  seal.decode(saved_bytes()) else panic("the notebook is damaged")
 }
 
 test "a kept game that the rules refuse is left alone, and other peaches are saved" with scenarios {
@@ -292,7 +293,7 @@ test "a kept game that the rules refuse is left alone, and other peaches are sav
     early = if each(true, false) { some(Window.open()) } else { none }
     var spoiled = saved()
     spoiled.pages[77].bookmark.moves[1] = :plant(:blue)
-    scenarios.write_file(file, bytes.encode(spoiled))
+    scenarios.write_file(file, seal.encode(spoiled))
     window = early else Window.open()
 
     expect window.press("Rd").contains("No. 77, turn 1")
@@ -380,7 +381,7 @@ test "windows that save at the same time lose nothing, in whatever order they go
     }
 
     page = Page { bookmark, changed: Moment.epoch(), best: none, is_listed: true }
-    scenarios.write_file(file, bytes.encode(Notebook { pages: Map.of_pairs([(77, page)]) }))
+    scenarios.write_file(file, seal.encode(Notebook { pages: Map.of_pairs([(77, page)]) }))
     windows = [Window.open("1"), Window.open("77"), Window.open("77")]
     keys = ["ww", ".", "us"]
     _ = simulate(only: [], () => {
@@ -578,7 +579,7 @@ test "a page that breaks the rules is never put back, and my game is once that h
     scenarios.wait(1s)
     var spoiled = saved()
     spoiled.pages[77].bookmark.moves[1] = :plant(:blue)
-    scenarios.write_file(file, bytes.encode(spoiled))
+    scenarios.write_file(file, seal.encode(spoiled))
     first.expect_to_show("The notebook isn't saving")
 
     // A window that opens it now has only the game that it starts afresh.
@@ -620,5 +621,34 @@ test "with one bit of the notebook changed, it warns, shows nothing of it, and l
     expect window.quit()
       == "mite: the notebook isn't saving: {file}: it's damaged, or isn't a notebook\n"
     expect saved_bytes() == damaged
+  })
+}
+
+// The program wrote this before notebooks had checksums, after playing `quick` and typing `Rssq`.
+fn notebook_with_no_checksum() -> List<u8> {
+  quick_moves =
+    "78bbc13682c03afec13682c03afec13682c03afec13682c0ac84c1585ec00009c13682c0ac84c13682c0"
+      + "0655c13682c00655c13682c00655c13682c00655c13682c00655c13682c00655c13682c06348c13682c0"
+      + "6348c13682c06348c13682c06348c13682c00655c1585ec03677c13682c06348c13682c06348c13682c0"
+      + "0655c13682c00655c13682c03afec13682c03afec13682c03afec13682c03afec13682c03afec13682c0"
+      + "3afec1585ec0a1ed"
+      + "c08ec5".repeat(158)
+  hex = "812f3e62184d8438144c51b2aee2df823407137c"
+    + quick_moves
+    + "835403908fb8a903181a07011e433aa60a7f6406853407b351d5827ae21af462c13682c0ac84c13682c0"
+    + "ac84e00001833407b3517ae2"
+    + quick_moves
+    + "e001"
+  codec.from_hex(hex) else panic("it's hex")
+}
+
+test "a notebook from before there were checksums opens with its best and its cleared game"
+    with scenarios {
+  on_a_machine(() => {
+    scenarios.write_file(file, notebook_with_no_checksum())
+    window = Window.open()
+    expect window.screen().contains("No. 77, turn 2") and quick.is_best_on(window.screen())
+    expect quick.has_settled_on(window.press("uuu")) and window.quit() == ""
+    expect quick.has_settled_on(Window.open().screen())
   })
 }

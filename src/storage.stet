@@ -1,8 +1,8 @@
 // The notebook's file, which is all that the game writes.
-import bytes
 import io
 import settings
 import ./notebook { Draft, Notebook }
+import ./seal
 
 // Where the notebook couldn't be read or written, and why.
 pub data Trouble { message: Text }
@@ -52,7 +52,7 @@ fn save(place: Path, drafts: [Draft]) -> Notebook {
   io.update(file_in(place), wait: patience, contents => {
     var notebook = decoded(place, contents)
     for draft in drafts { _ = notebook.enter(draft) }
-    encoded = bytes.encode(notebook)
+    encoded = seal.encode(notebook)
     stored = notebook
     encoded
   })
@@ -63,6 +63,6 @@ fn save(place: Path, drafts: [Draft]) -> Notebook {
 // Only a missing file counts as an empty notebook, since saving one would erase what's there.
 fn decoded(place: Path, contents: [u8]?) -> Notebook {
   saved = contents else return Notebook { pages: Map() }
-  bytes.try_decode<Notebook>(saved)
+  seal.decode(saved)
     else fail Trouble { message: "{file_in(place).display()}: it's damaged, or isn't a notebook" }
 }

@@ -2,7 +2,6 @@
 //
 // With 1,000 peaches in the notebook, it plays one short game to its end, and comes back after a
 // kill, to undo a restart. Whole screens are tested with a ui.Session.
-import bytes
 import exec
 import io
 import net
@@ -11,6 +10,7 @@ import tasks
 import extra/tui
 import /src/app { App }
 import /src/notebook { Notebook }
+import /src/seal
 
 // Plays the program's output on `screen`, which is a terminal emulator, until that shows `text`.
 fn wait_for(terminal: net.Conn, edit screen: tui.Pane, text: Str) {
@@ -67,7 +67,7 @@ fn fill_the_notebook() {
   }
 
   io.make_folders("state/mite")
-  io.save("state/mite/notebook", bytes.encode(notebook))
+  io.save("state/mite/notebook", seal.encode(notebook))
 }
 
 fn expect_within_a_second(what: Str, since: MonotonicTime) {
