@@ -1232,3 +1232,14 @@ test "with nothing remembered, a game that I only watched is, and the next one d
   window.watch_for("V", :to_the_end)
   expect offer_on(window.press("R")) == 1
 }
+
+test "once I've undone all of V's steps, my own game counts" {
+  var window = Window.new()
+  _ = window.press("V")
+  window.wait(beat)
+  expect window.press("u").contains("This game doesn't count")
+  start = window.press("u")
+  expect start.contains("No. 77, turn 0") and not start.contains("count")
+  text = window.play(quick)
+  expect text.contains("new best") and quick.is_best_on(text)
+}
