@@ -1155,7 +1155,11 @@ fn Window.carry_out(edit self, doing: Doing) {
 }
 
 // What a game is, to someone who has watched the keys.
-data Account { moves: List<Action>, is_mine: Bool }
+data Account {
+  moves: List<Action>,
+  is_mine: Bool,
+  moves_by_v: Size = 0,  // how many of them, from the first
+}
 
 // Follows the game on the screen and the remembered one. It takes only the moves from the program.
 data Onlooker { game: Account, remembered: Account? }
@@ -1170,11 +1174,13 @@ fn Onlooker.see(edit self, doing: Doing, moves: [Action]) {
       }
 
       @game.is_mine = false
+      @game.moves_by_v = if doing is :solution(_) { moves.size } else { 0 }
     }
     :hold | :undo_all | :leave => {}
   }
 
   @game.moves = copy moves
+  @game.moves_by_v = min(@game.moves_by_v, moves.size)
 }
 
 // Does these things on a peach with a best, and checks the window after each.
@@ -1231,6 +1237,30 @@ test "with nothing remembered, a game that I only watched is, and the next one d
   window.watch_for("V", :one_move)
   window.watch_for("V", :to_the_end)
   expect offer_on(window.press("R")) == 1
+}
+
+fn expect_to_count_unless_v_moved(doings: [Doing]) {
+  var own_games = List<List<Action>>()
+  look_on(doings, (edit window, onlooker) => {
+    is_all_mine = onlooker.game.moves_by_v == 0
+    text = window.frame().text()
+    expect window.app.counts == is_all_mine and text.contains("doesn't count") != is_all_mine
+
+    if is_all_mine { own_games.push(onlooker.game.moves) }
+    expect poor.is_best_on(text) or own_games.any(moves => moves == window.app.best?.moves)
+  })
+}
+
+test "whatever I do, a game counts just if V made none of its moves" (doings: Doings) {
+  expect_to_count_unless_v_moved(doings)
+}
+
+test "that holds however much of V's game I take back, and if I leave or clear it" {
+  set_time_limit(120s)
+  watching = Doing.solution(each(Spell.no_time, Spell.one_move, Spell.a_while))
+  taking_back = each<List<Doing>>([], [:undo], [:undo_all])
+  leaving = each<List<Doing>>([], [:leave], [:restart, :undo])
+  expect_to_count_unless_v_moved([watching] + taking_back + [:wait] + leaving)
 }
 
 test "once I've undone all of V's steps, my own game counts" {
