@@ -21,6 +21,7 @@
 15. Away from turn 0, one undo takes back a step, a planting, or a whole run of waiting, and no more.
 16. If no warning shows, quitting loses no game or best that this window has had, unless a later game or a better best replaced it.
 17. Only watching a game never costs me the one that's remembered.
+18. A best is a game in which `V` made none of the moves.
 
 ## Other rules
 - The skin is 26 cells by 20. The mite walks, and roads connect, across sides and never across corners. Mold touches and spreads across both.
@@ -62,7 +63,9 @@
 
 ### Bests
 - A result is a settled game's wells, its number of plantings, and the turn of its last planting, or 0. More wells is better, then fewer plantings, then the earlier turn. A tie keeps the old best. A peach's first result is a best, even with no wells.
-- A game that `V` began sets no best, whatever I make of it, even if it's cleared and brought back. That holds even if I leave before the solution's first step, though the peach isn't listed then. Play counts again after `R` or `B`, or once undo brings back a game that counted.
+- A game that keeps even one move of `V`'s sets no best, whatever I make of it, even if it's cleared and brought back.
+- At turn 0, with nothing playing by itself, play always counts, however I got there. It also counts after `B`, or once undo brings back a game that counted.
+- A game past turn 0 that an older notebook says doesn't count still doesn't, whoever made its moves.
 - With no best, `B` only says so, and a game that didn't count still doesn't.
 
 ### The list

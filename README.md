@@ -29,7 +29,7 @@ Dots show where the roads will end up: `::` if they'll join the nest, and `.` if
 | `?`, `q` | Show the rules, or quit |
 
 ## The notebook
-Each peach that you've stepped or waited on keeps its latest game, the last one that was cleared, and your best result. More wells is better, then fewer plantings, then an earlier last planting, as in "3 plantings by turn 26". A game that `V` began doesn't count, even if you clear it and bring it back. Your own still does when undo brings it back.
+Each peach that you've stepped or waited on keeps its latest game, the last one that was cleared, and your best result. More wells is better, then fewer plantings, then an earlier last planting, as in "3 plantings by turn 26". A game that keeps even one move of `V`'s doesn't count, even if you clear it and bring it back. Undo them all, and play counts again from turn 0. Your own game still counts when undo brings it back.
 
 It's the file `mite/notebook` under `$XDG_STATE_HOME`, or else under `~/.local/state`, and the game writes nothing outside that folder. It's saved about four times a second, and several windows can share it. If it can't be read or written, you can still play. The sidebar says that it isn't saving, and a line after you quit says where and why. A damaged notebook is left as it is, so to start a new one, move it away.
 
@@ -70,8 +70,8 @@ The proofs cover the rules, and what each command does to the game in memory. Th
 **Bests and kept games**
 - While a peach is open, its best is the true result of a settled game, ranked as above, and never gets worse.
 - A new best is always a game that counts, or comes from the notebook. A game that counts becomes the best as it settles, unless it ties or does worse. That this happens when it settles by itself, as after Enter, is only tested.
-- `V` stops a game counting, and playing on or taking moves back doesn't make it count again. After `R`, or `B` with a best, it counts. That a new peach's game counts, and that only `V` stops your own from counting, is only tested.
-- Writing a game down and taking it up again changes nothing. It has the same moves to undo, cleared game, spore in hand and best, and counts or not as it did before. Nothing is playing by itself.
+- `V` stops a game counting, and playing on or taking moves back doesn't make it count again while any move is left. At turn 0, with nothing playing by itself, a game always counts, and so it does after `B` with a best. Nothing but `V` stops it counting.
+- Writing a game down and taking it up again changes nothing. It has the same moves to undo, cleared game, spore in hand and best, and counts or not as it did before, except that at turn 0 it always counts. If it was only watched, it still is. Nothing is playing by itself.
 - When a game is added to the notebook, its peach keeps the later of the two games and the better of the two bests, and no other peach changes. If what was kept for that peach breaks the rules, it's left as it is.
 - The bytes that a notebook is turned into read back as that notebook. If any one of them is changed, in one bit or more, they don't read at all.
 - The row that's chosen in the list is among those in view.
@@ -92,7 +92,7 @@ A kept game, its cleared game and its best are played through by the rules when 
 - That every mark stands out from its cell, with 16, 256 or all colors.
 - That the four molds have different colors in each of those palettes, on the flat map and in the sidebar, and that with all colors a spore's is nearest to its own colony's. Which color each thing has isn't tested beyond that.
 - What each key does, which spore comes into her hand, the reason that's given for a refusal, and playing by itself after Enter, `V` or `B`.
-- That the keys lead to the right game being remembered. Random play is compared with an onlooker's account of it.
+- That the keys lead to the right game being remembered, and that the sidebar says truly whether a game counts. Random play is compared with an onlooker's account of it.
 - When the bottom line offers the cleared game, and the turn that it gives.
 - That a small window pauses the game. Games that are interrupted at random are compared with ones that aren't.
 - That the wild colonies are of three different molds, that there's a spore of each of the four, and that the bruises cover as much skin as four should.

@@ -54,7 +54,7 @@ pub type App {
   pub readonly rebuff: Rebuff? = none,
   pub readonly best: Finished? = none,
   pub readonly is_new_best: Bool = false,  // whether her last move set it
-  pub readonly counts: Bool = true,        // false once she has asked for the solution
+  pub readonly counts: Bool = true,        // false while V plays, or any of its moves is kept
   is_watched: Bool = false,                // V or B made its moves, and she has made none since
   pub readonly cleared: Cleared? = none,   // the game that a restart cleared, for undo
 }
@@ -105,12 +105,16 @@ pub type App {
     @best == old @best or (old @counts and @best is some(best) and best.moves == @history)
   }
 
-  // The solution never counts, and nor does what she makes of it, until she starts again or undo
-  // brings back another game.
+  // The solution never counts, and nor does what she makes of it, until none of its moves is left
+  // or undo brings back another game.
   claim if @autoplay == :solving { not @counts }
-  claim every method except [restart, show_best, undo, bring_back, next_peach, deal, resume] {
-    old @counts or not @counts
+  claim every method except [undo, bring_back, resume] {
+    old @counts or not @counts or @history.is_empty()
   }
+
+  // At turn 0, with nothing playing by itself, play counts, and only V stops that.
+  claim if @history.is_empty() and @autoplay is none { @counts }
+  claim every method except [show_solution, undo, bring_back, resume] { @counts or not old @counts }
 
 pub fn App.new(number: u32) -> App {
   claim result.number == number and result.history.is_empty()
@@ -221,6 +225,7 @@ pub fn App.stop_autoplay(edit self) {
   claim has_same_game(old self, self)
 
   @autoplay = none
+  if @history.is_empty() { @counts = true }
 }
 
 pub fn App.tick(edit self) {
@@ -242,7 +247,7 @@ pub fn App.tick(edit self) {
     @autoplay = :finishing
   }
 
-  if @game.is_over() { @autoplay = none }
+  if @game.is_over() { @stop_autoplay() }
 }
 
 fn App.next_scripted_action(self) -> Action? {
@@ -262,24 +267,35 @@ pub fn App.undo(edit self) {
   claim if (old @history).is_empty() and old @cleared is some(cleared) {
     is_playing(self, cleared) and @cleared is none and @autoplay is none and not @is_new_best
   } else {
-    has_taken_back(old @history, @history) and @counts == old @counts and @cleared == old @cleared
+    has_taken_back(old @history, @history)
+      and @counts == (old @counts or (@history.is_empty() and @autoplay is none))
+      and @cleared == old @cleared
   }
 
   claim if not (old @history).is_empty() and not @history.is_empty() {
     @is_watched == old @is_watched
   }
 
-  var history = copy @history
-  undone = history.pop() else return @bring_back()
-  while undone is :wait and history.last() == :wait { _ = history.pop() }
+  undone = copy (@history.last() else return @bring_back())
+  history = taken_back(@history)
   proof game.a_prefix_can_be_played(@puzzle.layout, @history, history.size)
   @go_back_to(history)
   if undone is :plant(mold) { @in_hand = mold }
 }
 
+fn taken_back(take history: List<Action>) -> List<Action> {
+  claim terminates
+  claim never panics
+  claim has_taken_back(old history, result)
+
+  undone = history.pop()
+  while undone == :wait and history.last() == :wait { _ = history.pop() }
+  history
+}
+
 fn App.bring_back(edit self) {
   cleared = @cleared.take() else return
-  @autoplay = none
+  @stop_autoplay()
   @go_back_to(cleared.moves)
   @in_hand = cleared.in_hand
   @counts = cleared.counts
@@ -302,8 +318,7 @@ pub fn App.restart(edit self) {
 
   proof game.a_prefix_can_be_played(@puzzle.layout, @history, 0)
   @go_back_to([])
-  @autoplay = none
-  @counts = true
+  @stop_autoplay()
 }
 
 pub fn App.next_peach(edit self) {
@@ -338,15 +353,19 @@ pub fn App.page(self, changed: Moment) -> Page {
 // Takes up the game that the notebook has kept for this peach.
 pub fn App.resume(edit self, page: Page) {
   require page.is_sound(@puzzle.layout)
-  claim @bookmark()
-    == Bookmark { ..page.bookmark, is_watched: page.bookmark.is_watched else @is_watched }
+  claim @bookmark() == Bookmark {
+    ..page.bookmark,
+    counts: page.bookmark.counts or page.bookmark.moves.is_empty(),
+    is_watched: page.bookmark.is_watched else @is_watched,
+  }
+
   claim @autoplay is none and @number == old @number
   claim if old @best is none { @best == page.best }
 
-  @autoplay = none
+  @stop_autoplay()
   @go_back_to(page.bookmark.moves)
   @in_hand = page.bookmark.in_hand
-  @counts = page.bookmark.counts
+  @counts = page.bookmark.counts or @history.is_empty()
   @is_watched = page.bookmark.is_watched else @could_be_watched_solution()
   @cleared = page.bookmark.cleared
   if page.best is some(best) { @learn_best(best) }
@@ -359,7 +378,7 @@ fn App.could_be_watched_solution(self) -> Bool {
     if action != (@puzzle.solution.get(index) else :wait) { return false }
   }
 
-  not @counts and not @history.is_empty()
+  not @counts
 }
 
 // Takes a best from the notebook, if it's true and beats hers.
@@ -381,8 +400,11 @@ fn App.go_back_to(edit self, take history: List<Action>) {
   @outlook = Outlook.of(@game)
   @rebuff = none
   @is_new_best = false
-  if @history.is_empty() { @is_watched = false }
   if @in_hand is some(mold) and not @game.pouch.has(mold) { @in_hand = none }
+  if @history.is_empty() {
+    @is_watched = false
+    if @autoplay is none { @counts = true }
+  }
 }
 
 fn replayed(puzzle: Puzzle, history: [Action]) -> Game {

@@ -151,9 +151,16 @@ test "a settled game comes back with its best, which is no longer news" {
 test "the solution comes back standing still, and still doesn't count" {
   var left = App.new(1), back = App.new(1)
   left.show_solution()
-  for _ in 0..each(0, 10) { left.tick() }
+  for _ in 0..each(1, 10) { left.tick() }
   back.resume(left.page(Moment.epoch()))
   expect back == App { ..left, autoplay: none } and settled(back).best is none
+}
+
+test "if she left before the solution's first step, she comes back to a game that counts" {
+  var left = App.new(1), back = App.new(1)
+  left.show_solution()
+  back.resume(left.page(Moment.epoch()))
+  expect back == App.new(1) and settled(back).best is not none
 }
 
 test "a best from the notebook is only believed if its moves give its result" {

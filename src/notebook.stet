@@ -21,7 +21,7 @@ pub data Page {
   bookmark: Bookmark,
   changed: Moment,
   best: Finished?,
-  is_listed: Bool,  // false until her first step or wait, when a page only remembers V
+  is_listed: Bool,  // false until the first step or wait, as when V has only just begun
 }
 
 pub data Notebook { pages: Map<u32, Page> }

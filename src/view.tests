@@ -729,11 +729,22 @@ test "doing nothing is a result too" {
   expect text.contains("Best: 0 wells") and text.contains("0 plantings by turn 0")
 }
 
-test "the solution sets no best, and nor does what I make of it, until I restart" {
+test "the solution sets no best, and nor does a game that keeps one of its moves, until I restart" {
   var window = Window.new()
   expect window.press("V").contains("This game doesn't count")
-  window.wait(each(beat, 3s, 60s))
-  _ = window.press("x" + each("", "u", "u".repeat(70) + quick.keys) + "\r")
+  window.wait(each(beat * 2, 3s, 60s))
+  _ = window.press("x")
+  match each(0..3) {
+    0 => {}
+    1 => _ = window.press("u")
+    else => {
+      // The solution's first step is also `quick`'s.
+      while window.app.game.turn > 1 { _ = window.press("u") }
+      _ = window.press(quick.keys[1..])
+    }
+  }
+
+  _ = window.press("\r")
   text = window.watch()
   expect text.contains("Settled") and text.contains("This game doesn't count")
   expect text.contains("Best: none yet") and not text.contains("new best")
@@ -753,7 +764,9 @@ test "the solution doesn't replace a best that it beats" {
 
 test "with no best, B only says so" {
   var window = Window.new()
-  _ = window.press(each("ss", "ssddd", "Vxss", "Vx" + ".".repeat(218)))
+  (counts, keys) = each((true, "ss"), (true, "ssddd"), (false, "ss"), (false, ".".repeat(218)))
+  if not counts { window.watch_for("V", :one_move) }
+  _ = window.press(keys)
   before = copy window.app
   expect window.press("B").contains("There's no best")
   window.wait(1s)
@@ -767,7 +780,8 @@ test "B restarts and plays my best game, which is no new best" {
   sample = each(quick, four)
   _ = window.play(sample)
   best = copy window.app.game
-  expect window.press(each("RssB", "VxB")).contains("No. 77, turn 0")
+  if each(false, true) { window.watch_for("V", :one_move) } else { _ = window.press("Rss") }
+  expect window.press("B").contains("No. 77, turn 0")
   text = window.watch()
   expect sample.has_settled_on(text) and window.app.game == best
   expect sample.is_best_on(text) and not text.contains("new best") and not text.contains("count")
@@ -776,7 +790,8 @@ test "B restarts and plays my best game, which is no new best" {
 test "if I take over from my best game, it's my own, even after V" {
   var window = Window.new()
   _ = window.play(poor)
-  _ = window.press("VxB")
+  window.watch_for("V", :one_move)
+  _ = window.press("B")
   window.wait(beat * 5)
   expect window.press("s").contains("No. 77, turn 5") and window.app.autoplay is none
   text = window.play(Sample { ..four, keys: four.keys[5..] })
@@ -834,14 +849,14 @@ test "one step or wait puts a peach in the list, even if it's undone at once" {
   expect window.press(each("s", ".") + "up").contains("1 peach, 0 won in full")
 }
 
-test "V alone doesn't put a peach in the list, but the game still doesn't count" {
+test "V alone doesn't put a peach in the list, and the game still counts" {
   var window = Window.new()
   list = window.press("Vxp")
   expect list.contains("0 peaches, 0 won in full") and window.press("sw\r") == list
 
   var back = App.new(77)
   keeper.resume(edit back)
-  expect not back.counts
+  expect back.counts
 }
 
 test "in the list, p and Esc close it, q quits, and no key but Enter touches the game" {
@@ -896,8 +911,9 @@ test "the list scrolls with the keys that walk, and stops at each end" {
 
 test "a game comes back from the list as I left it, with the map as I have it" {
   var window = Window.new()
-  left =
-    window.press("m" + each("ssddd", "ssddd1", "ssddd s", "ssddd..", "Vxss", fills_the_pouch + "2"))
+  keys = each("ssddd", "ssddd1", "ssddd s", "ssddd..", "ss", fills_the_pouch + "2")
+  if keys == "ss" { window.watch_for("V", :one_move) }
+  left = window.press("m{keys}")
   app = copy window.app
   expect window.press("Nwps\r") == left and window.app == app
 }
@@ -916,7 +932,8 @@ test "the whole sidebar still fits with a best and both notices" {
   Fs.files["home"] = []
   var window = Window.new()
   _ = window.play(quick)
-  sidebar = sidebar_of(window.press("Vx{fills_the_pouch}"))
+  window.watch_for("V", :one_move)  // which is the first of `fills_the_pouch`
+  sidebar = sidebar_of(window.press(fills_the_pouch[1..]))
   expect sidebar[..7] == [
     "MITE ON A PEACH   ? rules",
     "No. 77, turn 30",

@@ -14,7 +14,7 @@ pub fn comes_back(left: App, changed: Moment) -> Bool {
   back.game == left.game
     and back.history == left.history
     and back.in_hand == left.in_hand
-    and back.counts == left.counts
+    and back.counts == (left.counts or left.history.is_empty())
     and back.is_watched == left.is_watched
     and back.cleared == left.cleared
     and back.best == left.best
