@@ -1290,3 +1290,22 @@ test "once I've undone all of V's steps, my own game counts" {
   text = window.play(quick)
   expect text.contains("new best") and quick.is_best_on(text)
 }
+
+// After `quick`'s keys, these take her to the violet spore, and lay the map flat.
+const to_the_violet_spore = "wwwwdwwwwwwddddwwwwwm"
+
+const all_reached = "The roads will reach every well! Enter lets the peach settle."
+const planting_would_miss = "Planting here would miss a well, and without it all are reached."
+
+fn bottom_line(text: Str) -> Text { text.lines()[board.rows].trim() }
+
+fn missed_wells_on(text: Str) -> Int { board_of(text).sum(line => line.count("()")) }
+
+test "if the spore in her hand would spoil a win, the bottom line says so" {
+  var window = Window.new()
+  holding = window.press(quick.keys + to_the_violet_spore)
+  expect holding.contains("No. 77, turn 46") and window.app.in_hand == :violet
+  expect missed_wells_on(holding) == 1 and bottom_line(holding) == planting_would_miss
+  put_away = window.press("3")
+  expect missed_wells_on(put_away) == 0 and bottom_line(put_away) == all_reached
+}
