@@ -1309,3 +1309,19 @@ test "if the spore in her hand would spoil a win, the bottom line says so" {
   put_away = window.press("3")
   expect missed_wells_on(put_away) == 0 and bottom_line(put_away) == all_reached
 }
+
+// With every well in reach, she wanders with a spore, and holds it, puts it away or plants it.
+test "the bottom line's word on the wells always agrees with the map and the sidebar" (
+  choices: List<u8>,
+) {
+  keys = "wasdwasdwasd.u33 "
+  var window = Window.new()
+  _ = window.press(quick.keys + to_the_violet_spore)
+  for choice in choices.first_items(30) {
+    text = window.press("{Char(keys[choice % keys.size])}")
+    if window.app.rebuff is not none { continue }
+    (is_won, is_any_missed) = (text.contains("Wells: 7 of 7"), missed_wells_on(text) > 0)
+    expect (bottom_line(text) == all_reached) == (is_won and not is_any_missed)
+    expect (bottom_line(text) == planting_would_miss) == (is_won and is_any_missed)
+  }
+}
