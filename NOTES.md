@@ -41,6 +41,7 @@
 - While the peach plays by itself or the rules are shown, a key only stops that. But Ctrl-C, Ctrl-Z and Ctrl-L always do their usual jobs too, and `q` quits unless the rules are shown.
 - A window with fewer than 80 columns or 24 rows shows only a request for room, even if the rules or the list were open. There `q` quits, and Ctrl-C, Ctrl-Z and Ctrl-L do their usual jobs and no more. Every other key is dropped. With room again, all is as it was left, and what was playing by itself goes on.
 - On the flat map and in the sidebar, the four molds have four different colors, with 16, 256 or all colors. With all colors, a spore's is nearer to its own colony's than to any rival's. With 256 it needn't be.
+- When every well will be reached as things stand, but the map previews a planting that would miss any, the bottom line says both. The reason for a refused key comes first, and so does the line for what's playing by itself.
 - All that's in the sidebar fits in 80 by 24, even with a full pouch.
 - Peaches are numbered from 0 to 4,294,967,295, after which `N` goes back to 0.
 

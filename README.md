@@ -88,6 +88,7 @@ A kept game, its cleared game and its best are played through by the rules when 
 
 ## What's only tested
 - All that's drawn. Each cell of the map and the counts of wells are compared with a game that waits to the end, at ten chosen moments.
+- That the bottom line agrees with the map on whether every well is reached, as she wanders with a spore.
 - That the sidebar pairs each spore with its colony, in the marks and colors that they have on the map, and that it all fits with a full pouch.
 - That every mark stands out from its cell, with 16, 256 or all colors.
 - That the four molds have different colors in each of those palettes, on the flat map and in the sidebar, and that with all colors a spore's is nearest to its own colony's. Which color each thing has isn't tested beyond that.

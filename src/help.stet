@@ -30,6 +30,10 @@ pub fn advice(app: App) -> Text {
   }
 
   if app.outlook.as_planted.score == game.wells.size {
+    if app.forecast().score < game.wells.size {
+      return "Planting here would miss a well, and without it all are reached."
+    }
+
     return "The roads will reach every well! Enter lets the peach settle."
   }
 

@@ -1325,3 +1325,14 @@ test "the bottom line's word on the wells always agrees with the map and the sid
     expect (bottom_line(text) == planting_would_miss) == (is_won and is_any_missed)
   }
 }
+
+test "a refused key and the settling still have the bottom line, whatever the map previews" {
+  var window = Window.new()
+  (key, line) = each(
+    ("1", "Pick up a spore and hold it first."),
+    ("\r", "The peach is settling. Any key stops."),
+  )
+
+  text = window.press(quick.keys + to_the_violet_spore + key)
+  expect missed_wells_on(text) == 1 and bottom_line(text) == line
+}
