@@ -2,6 +2,7 @@
 
 ## Open questions about the spec
 - Is a game that `V` or `B` began still mine once I've undone all of my own moves in it? It's taken to be, since I have played in it. So clearing it replaces the remembered game.
+- Should the sidebar warn on every peach while one peach can't be saved, because its page breaks the rules? It only warns on that peach, so the line after quitting is taken as the warning that rule 16 asks for.
 
 ## Rules that must always hold
 1. Different molds never touch, even at a corner, so there's always a bare strip between them.
@@ -75,4 +76,4 @@
 ### Trouble
 - If the notebook can't be read or written, play goes on, and its games and bests last until I quit. If it couldn't be read at the start, nothing is saved until the next start, even if it's mended meanwhile. After any later trouble, saving is tried again all the while, and once it works, nothing is lost and nothing more is said.
 - A notebook with no checksum gets one when a game is next saved in it. Only reading it leaves it as it is.
-- If a kept game, cleared game or best isn't one that the rules give, that's found when its peach is opened. The peach then starts afresh, and isn't saved for as long as that page is in the notebook. Other peaches still are. If such a page turns up for a peach that's been opened, the window keeps its own game, and the rest is the same. The sidebar warns on that peach alone, and the line after quitting always does.
+- If a kept game, cleared game or best isn't one that the rules give, that's found when its peach is opened. The peach then starts afresh, and isn't saved for as long as that page is in the notebook. Other peaches still are. If such a page turns up after the peach was opened, the window keeps the game that it had, and saves it once the page has gone. The sidebar warns on that peach alone, and the line after quitting always does.

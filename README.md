@@ -84,7 +84,7 @@ Growth, settling, the mite's actions, the score, the forecasts, undo and `R` are
 ## What's checked at run time
 Before a peach is dealt, its solution is played, and has to reach all seven wells, while doing nothing has to reach none. It's proved that this check is made on every peach, and that it judges by the rules above. That the search for such a peach ends is only tested. It typically takes about a tenth of a second.
 
-A kept game, its cleared game and its best are played through by the rules when their peach is opened, and before a save changes their page. The list shows results as they were saved, since checking them would mean dealing every peach.
+A kept game, its cleared game and its best are played through by the rules when their peach is opened, before a save changes their page, and when an opened peach's page is changed from outside. The list shows results as they were saved, since checking them would mean dealing every peach.
 
 ## What's only tested
 - All that's drawn. Each cell of the map and the counts of wells are compared with a game that waits to the end, at ten chosen moments.
@@ -104,3 +104,4 @@ A kept game, its cleared game and its best are played through by the rules when 
 - That notebooks from before there were cleared games or checksums still open.
 - What the list shows, its order, and which game opens with no number.
 - That starting and `p` take under a second with 1,000 peaches. Each took about 20 ms or less when it was measured, and a step took 1 to 2 ms.
+- That putting games back takes under a second. With 250 opened peaches, it took 0.1 s after the notebook was moved away. An older copy's pages have to be checked first, which took 10 ms for each one that differed and held three whole games, so it takes over a second if there are some 80 of those.

@@ -188,13 +188,13 @@ pub fn App.choose(edit self, mold: Mold) {
 }
 
 pub fn App.let_settle(edit self) {
-  claim has_same_game(old self, self)
+  claim has_same_game(old self, self) and (@autoplay == :settling or @game.is_over())
 
   if not @game.is_over() { @autoplay = :settling }
 }
 
 pub fn App.show_solution(edit self) {
-  claim not @counts and has_cleared(old self, self)
+  claim not @counts and has_cleared(old self, self) and @autoplay == :solving
 
   @restart()
   @counts = false
@@ -205,7 +205,7 @@ pub fn App.show_best(edit self) {
   claim if old @best is none {
     has_same_game(old self, self) and @counts == old @counts and @cleared == old @cleared
   } else {
-    has_cleared(old self, self) and @counts
+    has_cleared(old self, self) and @counts and @autoplay is some(:replaying(_))
   }
 
   best = @best else {
