@@ -104,4 +104,4 @@ A kept game, its cleared game and its best are played through by the rules when 
 - That notebooks from before there were cleared games or checksums still open.
 - What the list shows, its order, and which game opens with no number.
 - That starting and `p` take under a second with 1,000 peaches. Each took about 20 ms or less when it was measured, and a step took 1 to 2 ms.
-- That putting games back takes under a second. With 250 opened peaches, it took 0.1 s after the notebook was moved away. An older copy's pages have to be checked first, which took 10 ms for each one that differed and held three whole games, so it takes over a second if there are some 80 of those.
+- How long putting games back takes was measured by hand. With 250 opened peaches, it took 0.1 s after the notebook was moved away. An older copy's pages have to be checked first, which took 10 ms for each one that differed and held three whole games, so it takes over a second if there are some 80 of those.

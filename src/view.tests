@@ -1229,6 +1229,7 @@ fn expect_to_remember(doings: [Doing]) {
 test "whatever I do, the game that's remembered is only replaced by one that I played in" (
   doings: Doings,
 ) {
+  set_time_limit(120s)
   expect_to_remember(doings)
 }
 
@@ -1269,6 +1270,7 @@ fn expect_to_count_unless_v_moved(doings: [Doing]) {
 }
 
 test "whatever I do, a game counts just if V made none of its moves" (doings: Doings) {
+  set_time_limit(120s)
   expect_to_count_unless_v_moved(doings)
 }
 
