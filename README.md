@@ -35,7 +35,16 @@ It's the file `mite/notebook` under `$XDG_STATE_HOME`, or else under `~/.local/s
 
 The notebook has a checksum, so any one changed bit makes it a damaged notebook: you're warned, nothing in it is shown, and it's left as it is. Older notebooks still open, and get this protection once they're next saved. After that, an older build of the game calls them damaged.
 
-If the notebook is moved away or replaced by an older copy during play, each window puts back the games and bests of the peaches that it has opened. So to go back to an older copy, or to an empty notebook, quit first. A window that couldn't read the notebook when it started saves nothing.
+If the notebook is moved away or replaced by an older copy during play, each window puts back the games and bests of the peaches that it has opened. So to go back to an older copy, or to an empty notebook, quit first.
+
+## Limits
+- On a slow disk, a kill can lose more than the last second of play. Quitting waits for the disk.
+- Putting back many pages can take over a second. Each page of an older copy that differs has to be played through first, which took about 10 ms for the longest, so it takes some 80 of those.
+- With two windows on one peach, one key in the idle window can replace the other's game and its cleared game. Nothing warns of this.
+- If the notebook is damaged when the game starts, nothing is saved until the next start. So quit before you move it away.
+- A page that breaks the rules, such as one with a move that can't be made, stops its peach being saved for as long as it's there. Other peaches are still saved.
+- The notebook can't be a link to a file elsewhere, though its folder can be a link.
+- A relative `XDG_STATE_HOME` is used as it is, so the notebook that you get depends on the folder that you start in.
 
 ## What's proved
 The proofs cover the rules, and what each command does to the game in memory. The keys, the screen, and reading and writing the notebook's file are only tested. So is what Enter, `V` and `B` go on to play by themselves, though it's proved to obey the rules.
@@ -104,4 +113,3 @@ A kept game, its cleared game and its best are played through by the rules when 
 - That notebooks from before there were cleared games or checksums still open.
 - What the list shows, its order, and which game opens with no number.
 - That starting and `p` take under a second with 1,000 peaches. Each took about 20 ms or less when it was measured, and a step took 1 to 2 ms.
-- How long putting games back takes was measured by hand. With 250 opened peaches, it took 0.1 s after the notebook was moved away. An older copy's pages have to be checked first, which took 10 ms for each one that differed and held three whole games, so it takes over a second if there are some 80 of those.
