@@ -1,75 +1,64 @@
-// A Session runs the view with no terminal. On peach 1, a green spore lies three steps below the
-// nest.
+// On peach 1, a green spore lies three steps below the nest.
 import colors { ColorSupport }
-import semaphore { Semaphore }
-import system { FakeDisk }
 import ./grid { Spot, spot_at }
 import ./orchard
 import ./game { Action, Game }
-import ./samples { Sample, at_home, four, poor, quick, slow }
+import ./samples { Sample, four, poor, quick, slow }
 import ./notebook { Draft }
 import ./results { Finished }
 import ./routes
 import ./storage
+import ./window { Spell, Window, beat }
 
-with Env = at_home(),
-  Fs, Disk, FileInfo, FileControl = FakeDisk.new(),
-  keeper.Turns = Semaphore.new(1)
-
-// Types the keys, and returns the text on the screen.
-fn press(edit app: App, keys: Str, size: (Int, Int) = (80, 24)) -> Text {
-  var session = ui.Session.new(size)
-  session.send_keys(keys)
-  session.render((edit provider) => with ui.View = edit provider { show(edit app) }).text()
-}
+with view
 
 test "the first screen has the mite in her nest" {
-  var app = App.new(1)
-  text = press(edit app, "")
+  var window = Window.new(1)
+  text = window.press("")
   expect text.contains("##}\{##") and text.contains("No. 1, turn 0")
 }
 
 test "arrows, wasd and hjkl all walk" {
-  var app = App.new(1)
-  _ = press(edit app, each("\x1b[A\x1b[A\x1b[D\x1b[D\x1b[B\x1b[C", "wwaasd", "kkhhjl"))
-  expect app.game.mite == spot_at(12, 9) and app.game.turn == 6
+  var window = Window.new(1)
+  _ = window.press(each("\x1b[A\x1b[A\x1b[D\x1b[D\x1b[B\x1b[C", "wwaasd", "kkhhjl"))
+  expect window.app.game.mite == spot_at(12, 9) and window.app.game.turn == 6
 }
 
 test "a spore that she picks up is in her hand, and Space plants it" {
-  var app = App.new(1)
-  expect press(edit app, "sss").contains("green x1") and app.in_hand == :green
-  expect press(edit app, " s").contains("empty")
-  expect app.game.peach.cells[spot_at(13, 13)] == :mold(:green)
+  var window = Window.new(1)
+  expect window.press("sss").contains("green x1") and window.app.in_hand == :green
+  expect window.press(" s").contains("empty")
+  expect window.app.game.peach.cells[spot_at(13, 13)] == :mold(:green)
 }
 
 test "a spore's number puts it away, and takes it out again" {
-  var app = App.new(1)
-  expect press(edit app, "sss2 ").contains("hold it first") and app.game.pouch == [:green]
-  expect press(edit app, "2").contains("Space plants the green spore")
-  expect press(edit app, "1").contains("hold it first") and app.in_hand == :green
+  var window = Window.new(1)
+  expect window.press("sss2 ").contains("hold it first") and window.app.game.pouch == [:green]
+  expect window.press("2").contains("Space plants the green spore")
+  expect window.press("1").contains("hold it first") and window.app.in_hand == :green
 }
 
 test "a key that does nothing says why" {
-  var app = App.new(1)
-  expect press(edit app, "sssww ").contains("Nothing grows on a road")
-  expect press(edit app, "ss sw").contains("can't walk on mold")
+  var window = Window.new(1)
+  expect window.press("sssww ").contains("Nothing grows on a road")
+  expect window.press("ss sw").contains("can't walk on mold")
 }
 
 test "waiting until the peach settles shows the score" {
-  var app = App.new(1)
-  expect press(edit app, ".".repeat(300)).contains("reach 0 of 7 wells")
+  var window = Window.new(1)
+  expect window.press(".".repeat(300)).contains("reach 0 of 7 wells")
 }
 
 test "a small window asks for more room" {
-  var app = App.new(1)
-  expect press(edit app, "", size: each((79, 24), (80, 23))).contains("Enlarge")
+  var window = Window.new(1, size: each((79, 24), (80, 23)))
+  expect window.press("").contains("Enlarge")
 }
 
 test "the board shows the roads of the spore in her hand, and planting keeps them" {
-  var app = App.new(1)
-  previewed = board_of(press(edit app, "msss"))
-  expect board_of(press(edit app, "2")) != previewed
-  expect board_of(press(edit app, "2 ")) == previewed
+  var window = Window.new(1)
+  previewed = board_of(window.press("msss"))
+  expect board_of(window.press("2")) != previewed
+  expect board_of(window.press("2 ")) == previewed
 }
 
 fn board_of(text: Str) -> List<Text> {
@@ -77,9 +66,9 @@ fn board_of(text: Str) -> List<Text> {
 }
 
 test "the wells that the roads will reach are marked and counted" {
-  var app = App.new(1)
-  expect press(edit app, "").contains("Wells: 0 of 7")
-  text = press(edit app, "m" + keys_of(orchard.pick(1).solution))
+  var window = Window.new(1)
+  expect window.press("").contains("Wells: 0 of 7")
+  text = window.press("m" + keys_of(orchard.pick(1).solution))
   expect text.contains("Wells: 7 of 7") and not board_of(text).any(line => line.contains("()"))
 }
 
@@ -97,13 +86,13 @@ test "the map and the counts show what waiting really ends in" {
     (1, 71, 300),
     (5, 0, 300),  // roads that miss the nest
   )
-  var app = App.new(u32(number))
+  var window = Window.new(u32(number))
   solution = orchard.pick(u32(number)).solution
-  text = press(edit app, "m" + keys_of(solution[..moves]) + ".".repeat(waits))
-  expect text.contains("Wells: {waited_out(app.game).score()} of 7")
+  text = window.press("m" + keys_of(solution[..moves]) + ".".repeat(waits))
+  expect text.contains("Wells: {waited_out(window.app.game).score()} of 7")
 
-  var shown = copy app.game
-  if app.in_hand is some(mold) and app.game.after(:plant(mold)) is some(planted) {
+  var shown = copy window.app.game
+  if window.app.in_hand is some(mold) and window.app.game.after(:plant(mold)) is some(planted) {
     shown = planted
     row = text.lines().first_where(line => line.contains("{mold.name} x")) else panic("no row")
     expect row.contains(" {waited_out(shown).score()} well")
@@ -115,7 +104,7 @@ test "the map and the counts show what waiting really ends in" {
   for spot in 0..grid.area {
     column = 1 + 2 * (spot % 26)
     expect board[1 + spot / 26][column..column + 2]
-      == plain_marks(app.game, spot, end.peach.is_bare(spot), from_nest[spot] is not none)
+      == plain_marks(window.app.game, spot, end.peach.is_bare(spot), from_nest[spot] is not none)
   }
 }
 
@@ -145,12 +134,12 @@ fn plain_marks(now: Game, spot: Spot, ends_bare: Bool, is_joined: Bool) -> Text 
 }
 
 test "the round peach shows the same cells as the map, even across its edges" {
-  var app = App.new(1)
-  round = press(edit app, each("", "sss", "d".repeat(13), "w".repeat(10))).lines()
-  flat = board_of(press(edit app, "m"))
+  var window = Window.new(1)
+  round = window.press(each("", "sss", "d".repeat(13), "w".repeat(10))).lines()
+  flat = board_of(window.press("m"))
   for south in -6..=6 {
     for east in -6..=6 {
-      spot = grid.shifted(app.game.mite, east, south)
+      spot = grid.shifted(window.app.game.mite, east, south)
       (here, there) = (26 + 2 * east, 1 + 2 * (spot % 26))
       expect round[12 + south].pad_end(80).char_list()[here..here + 2]
         == flat[1 + spot / 26].char_list()[there..there + 2]
@@ -173,34 +162,35 @@ fn keys_of(actions: [Action]) -> Text {
 }
 
 test "the round peach turns under the mite, and m lays it flat" {
-  var app = App.new(1)
-  expect press(edit app, "dddd").lines()[12].contains("######") and app.game.mite == spot_at(17, 10)
-  expect press(edit app, "d".repeat(9)).lines()[12].char_list()[26..28] == ['}', '{']
-  expect press(edit app, "m").lines()[11].starts_with(" }\{")
+  var window = Window.new(1)
+  expect window.press("dddd").lines()[12].contains("######")
+    and window.app.game.mite == spot_at(17, 10)
+  expect window.press("d".repeat(9)).lines()[12].char_list()[26..28] == ['}', '{']
+  expect window.press("m").lines()[11].starts_with(" }\{")
 }
 
 test "a settled peach shows every well" {
-  var app = App.new(1)
-  expect board_of(press(edit app, ".".repeat(300))).sum(line => line.count("()")) == 7
+  var window = Window.new(1)
+  expect board_of(window.press(".".repeat(300))).sum(line => line.count("()")) == 7
 }
 
 test "u and Backspace undo, R restarts, and N deals the next peach" {
-  var app = App.new(1)
-  expect press(edit app, "dddu\x7f").contains("No. 1, turn 1")
-  expect press(edit app, "dR").contains("No. 1, turn 0")
-  expect press(edit app, "dN").contains("No. 2, turn 0")
+  var window = Window.new(1)
+  expect window.press("dddu\x7f").contains("No. 1, turn 1")
+  expect window.press("dR").contains("No. 1, turn 0")
+  expect window.press("dN").contains("No. 2, turn 0")
 }
 
 test "Backspace undoes on a terminal that sends it as Ctrl-H" {
-  var app = App.new(1)
-  expect press(edit app, "dd\x08").contains("No. 1, turn 1")
+  var window = Window.new(1)
+  expect window.press("dd\x08").contains("No. 1, turn 1")
 }
 
 // She has a green spore in her hand, and room to go each way.
-fn in_play() -> App {
-  var app = App.new(1)
-  _ = press(edit app, "sss")
-  app
+fn in_play() -> Window {
+  var window = Window.new(1)
+  _ = window.press("sss")
+  window
 }
 
 type Job = walk(Direction) | settle | undo
@@ -217,16 +207,16 @@ table keys_sent_for(job: Job) -> List<Text> {
 test "a key does its job, however a terminal sends it" {
   before = in_play()
   job = each(Job.walk(each(Direction.all)), Job.settle, Job.undo)
-  var expected = copy before
+  var expected = copy before.app
   match job {
     :walk(direction) => expected.walk(direction)
     :settle => expected.let_settle()
     :undo => expected.undo()
   }
 
-  var app = copy before
-  _ = press(edit app, each(keys_sent_for(job)))
-  expect app == expected and app != before
+  var window = copy before
+  _ = window.press(each(keys_sent_for(job)))
+  expect window.app == expected and window.app != before.app
 }
 
 test "whichever key stops the settling or closes the rules does nothing else" {
@@ -235,107 +225,70 @@ test "whichever key stops the settling or closes the rules does nothing else" {
   for byte in 0..128 {
     // A terminal's Escape is only known to be a key once some time has passed.
     if byte == 27 { continue }
-    var app = copy before
-    _ = press(edit app, "{opening}{Char(u8(byte))}")
-    expect app == before
+    var window = copy before
+    _ = window.press("{opening}{Char(u8(byte))}")
+    expect window.app == before.app
   }
-}
-
-// Types each set of keys in turn, and lets some time pass after it.
-fn watch(edit app: App, script: [(Str, Duration)]) -> Text {
-  var session = ui.Session.new((80, 24)), text = ""
-  for (keys, time) in script {
-    session.send_keys(keys)
-    for _ in 0..=time.ms() / 180 {
-      text =
-        session.render((edit provider) => with ui.View = edit provider { show(edit app) }).text()
-      session.advance(180ms)
-    }
-  }
-
-  text
 }
 
 test "Enter lets the peach settle" {
-  var app = App.new(1)
-  expect watch(edit app, [("\r", 60s)]).contains("reach 0 of 7 wells") and app.autoplay is none
+  var window = Window.new(1)
+  _ = window.press("\r")
+  window.wait(60s)
+  expect window.frame().text().contains("reach 0 of 7 wells") and window.app.autoplay is none
 }
 
 test "V starts again, and plays a game that reaches every well" {
-  var app = App.new(1)
-  expect watch(edit app, [("sss aV", 60s)]).contains("reach 7 of 7 wells")
+  var window = Window.new(1)
+  _ = window.press("sss aV")
+  window.wait(60s)
+  expect window.frame().text().contains("reach 7 of 7 wells")
 }
 
 test "a key stops the settling, and doesn't move her" {
-  var app = App.new(1)
-  _ = watch(edit app, [("\r", 1s), ("d", 60s)])
-  expect app.autoplay is none and app.game.turn == 6 and app.game.mite == app.game.nest
+  var window = Window.new(1)
+  _ = window.press("\r")
+  window.wait(beat * 6)
+  _ = window.press("d")
+  window.wait(60s)
+  expect window.app.autoplay is none
+    and window.app.game.turn == 6
+    and window.app.game.mite == window.app.game.nest
 }
 
 test "q quits even while the peach is settling" {
-  var app = App.new(1), session = ui.Session.new((80, 24))
-  session.send_keys("\rq")
-  _ = session.render((edit provider) => with ui.View = edit provider { show(edit app) })
-  expect session.has_quit()
+  var window = Window.new(1)
+  _ = window.press("\rq")
+  expect window.session.has_quit()
 }
 
 test "? shows the rules, and the key that closes them does nothing else" {
-  var app = App.new(1)
-  text = press(edit app, "?")
+  var window = Window.new(1)
+  text = window.press("?")
   expect text.contains("Molds are taking over") and text.contains("Any key closes this")
-  expect not press(edit app, "d").contains("Molds are taking over") and app.game.turn == 0
+  expect not window.press("d").contains("Molds are taking over") and window.app.game.turn == 0
 }
 
 test "the advice says when she has won, and when she's stuck" {
-  var app = App.new(1)
-  expect press(edit app, keys_of(orchard.pick(1).solution)).contains("will reach every well")
-  expect press(edit app, "Rsssss " + ".".repeat(45) + "s").contains("Mold has closed in on her")
+  var window = Window.new(1)
+  expect window.press(keys_of(orchard.pick(1).solution)).contains("will reach every well")
+  expect window.press("Rsssss " + ".".repeat(45) + "s").contains("Mold has closed in on her")
 }
 
 test "any keys can be typed in a window of any size" (choices: List<u8>, width: u8, height: u8) {
   keys = "wasdwasdwasd1234 .um?\rRV"
-  var app = App.new(1), typed = ""
+  var window = Window.new(1, size: (width, height)), typed = ""
   for choice in choices.first_items(40) { typed.push(keys[choice % keys.size]) }
-  _ = press(edit app, typed, size: (width, height))
+  _ = window.press(typed)
 
   // A small window drops them, so they're also typed in one that has room.
   if width < 80 or height < 24 {
-    _ = press(edit app, typed, size: (max(width, 80), max(height, 24)))
+    _ = window.resize((max(width, 80), max(height, 24)))
+    _ = window.press(typed)
   }
 
-  expect press(edit app, "xR").contains("No. 1, turn 0")
-}
-
-// Peach 77 in a window that stays open, so that it can be resized while timers are running.
-type Window { app: App, session: ui.Session }
-
-fn Window.new(size: (Int, Int) = (80, 24)) -> Window {
-  Window { app: App.new(77), session: ui.Session.new(size) }
-}
-
-fn Window.frame(edit self) -> tui.Frame {
-  @session.render((edit provider) => with ui.View = edit provider { show(edit @app) })
-}
-
-fn Window.press(edit self, keys: Str) -> Text {
-  @session.send_keys(keys)
-  @frame().text()
-}
-
-// Like `ui.run`, this draws as soon as the size changes.
-fn Window.resize(edit self, size: (Int, Int)) -> Text {
-  @session.resize(size)
-  @frame().text()
-}
-
-// Whatever plays by itself takes one step in each beat.
-const beat = 180ms
-
-fn Window.wait(edit self, time: Duration) {
-  for _ in 0..time.ms() / beat.ms() {
-    @session.advance(beat)
-    _ = @frame()
-  }
+  _ = window.resize((80, 24))
+  expect window.press("xR").contains("No. 1, turn 0")
 }
 
 fn only_asks_for_room(text: Str) -> Bool {
@@ -353,7 +306,7 @@ test "keys that are typed in a narrow window don't change the game" {
 }
 
 test "a game that starts in a short window waits for room" {
-  var window = Window.new((80, 23))
+  var window = Window.new(size: (80, 23))
   _ = window.press("sss")
   expect window.resize((80, 24)).contains("No. 77, turn 0")
   expect window.app.game.mite == window.app.game.nest
@@ -528,7 +481,7 @@ test "the sidebar always pairs each spore with its colony, just as they look on 
   moves: u8,
   waits: u8,
 ) {
-  var window = Window { app: App.new(number), session: ui.Session.new((80, 24)) }
+  var window = Window.new(number)
   solution = orchard.pick(number).solution
   _ = window.press(keys_of(solution[..moves % (solution.size + 1)]) + ".".repeat(waits))
   round = window.frame()
@@ -557,17 +510,13 @@ fn style_on(palette: ColorSupport, run: tui.Run) -> tui.Style {
   tui.Style {}.after_codes(codes.cut('m').0)
 }
 
-fn runs_of(edit app: App) -> List<tui.Run> {
-  var session = ui.Session.new((80, 24))
-  frame = session.render((edit provider) => with ui.View = edit provider { show(edit app) })
-  frame.runs().flat_map(row => row)
-}
+fn runs_of(frame: tui.Frame) -> List<tui.Run> { frame.runs().flat_map(row => row) }
 
 test "roads, bruises and molds can be seen on a terminal with 16 colors" {
-  var app = App.new(1)
-  _ = press(edit app, "sss")
+  var window = Window.new(1)
+  _ = window.press("sss")
   mark = each(":", "~", "%")
-  runs = runs_of(edit app).filter(run => run.text.contains(mark))
+  runs = runs_of(window.frame()).filter(run => run.text.contains(mark))
   expect not runs.is_empty()
   for run in runs {
     style = style_on(:ansi16, run)
@@ -580,12 +529,12 @@ test "every mark stands out from its cell, however many colors the terminal has"
   moves: u8,
   waits: u8,
 ) {
-  var app = App.new(number)
+  var window = Window.new(number)
   solution = orchard.pick(number).solution
-  _ = press(edit app, keys_of(solution[..moves % (solution.size + 1)]) + ".".repeat(waits / 2))
-  round = runs_of(edit app)
-  app.toggle_map()
-  for run in round + runs_of(edit app) {
+  _ = window.press(keys_of(solution[..moves % (solution.size + 1)]) + ".".repeat(waits / 2))
+  round = runs_of(window.frame())
+  window.app.toggle_map()
+  for run in round + runs_of(window.frame()) {
     if run.text.is_blank() or run.style.background == :usual { continue }
     expect stands_out_in_16_colors(style_on(:ansi16, run))
     expect contrast(style_on(:ansi256, run)) >= 1.5
@@ -630,9 +579,9 @@ fn channels_of(color: tui.Color) -> [u8; 3] {
 }
 
 test "the nest can be seen in the shadow at the peach's rim" {
-  var app = App.new(1)
-  _ = press(edit app, "wwwwwwaaaaaaaa")
-  runs = runs_of(edit app).filter(run => run.text.contains("#"))
+  var window = Window.new(1)
+  _ = window.press("wwwwwwaaaaaaaa")
+  runs = runs_of(window.frame()).filter(run => run.text.contains("#"))
   expect runs.size > 1 and runs.all(run => contrast(run.style) >= 1.5)
 }
 
@@ -681,19 +630,6 @@ test "a spore in the pouch has the color that the sidebar pairs with its colony"
   row = lines.find_where(line => line.contains("{mold.name} x1")) else panic("no row")
   frame = window.frame()
   expect paired_in(frame, mold)?.spore == cell_at(frame, board.columns + 1, row)
-}
-
-// Lets whatever is playing by itself finish.
-fn Window.watch(edit self) -> Text {
-  while @app.autoplay is not none { @wait(beat) }
-  @frame().text()
-}
-
-fn Window.play(edit self, sample: Sample) -> Text {
-  _ = @press("{sample.keys}\r")
-  text = @watch()
-  expect sample.has_settled_on(text)
-  text
 }
 
 test "a better game is announced and shown, and a worse one or a tie isn't" {
@@ -809,11 +745,6 @@ test "Ctrl-Z saves first, whatever is on the screen" {
 // The lines that have anything on them, with one space between words.
 fn lines_of(text: Str) -> List<Text> {
   text.lines().map(line => line.words().list().join(" ")).filter(line => not line.is_empty())
-}
-
-fn Window.escape(edit self) -> Text {
-  @session.send_event(:key(:escape, :plain))
-  @frame().text()
 }
 
 test "the list has the peaches that I've played, from the latest, and Enter opens one" {
@@ -1086,13 +1017,6 @@ test "the reason for a refused key comes before the offer" {
   expect window.press("u") == before
 }
 
-// Opens peach 77 in a new window, as the notebook has it.
-fn Window.reopened() -> Window {
-  var window = Window.new()
-  keeper.resume(edit window.app)
-  window
-}
-
 test "a slip on V doesn't cost me my game, even though it takes two Rs to clear it" {
   var window = Window.new()
   _ = window.press("ssdddV")
@@ -1123,13 +1047,6 @@ test "one wait makes the solution mine to remember, but it still doesn't count" 
   )
 }
 
-table Spell  | beats: Int {
-  no_time    | 0
-  one_move   | 1
-  a_while    | 20
-  to_the_end | 300
-}
-
 // Something that I do. What plays by itself is stopped after its spell.
 type Doing =
   | step
@@ -1145,15 +1062,6 @@ type Doing =
   | leave
 
 type Doings = List<Doing> where it.size <= 12
-
-fn Window.watch_for(edit self, key: Str, spell: Spell) {
-  _ = @press(key)
-  for _ in 0..spell.beats {
-    if @app.autoplay is not none { @wait(beat) }
-  }
-
-  _ = @press("x")
-}
 
 fn Window.carry_out(edit self, doing: Doing) {
   match doing {
