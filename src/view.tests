@@ -8,7 +8,7 @@ import ./notebook { Draft }
 import ./results { Finished }
 import ./routes
 import ./storage
-import ./window { Spell, Window, beat }
+import ./window { Keystroke, Spell, Window, beat }
 
 with view
 
@@ -193,30 +193,32 @@ fn in_play() -> Window {
   window
 }
 
-type Job = walk(Direction) | settle | undo
-
-table keys_sent_for(job: Job) -> List<Text> {
-  :walk(:up)    => ["\x1b[A", "\x1bOA", "w", "k"]
-  :walk(:down)  => ["\x1b[B", "\x1bOB", "s", "j"]
-  :walk(:right) => ["\x1b[C", "\x1bOC", "d", "l"]
-  :walk(:left)  => ["\x1b[D", "\x1bOD", "a", "h"]
-  :settle       => ["\r", "\x1bOM"]
-  :undo         => ["\x7f", "\x08", "u"]
-}
-
 test "a key does its job, however a terminal sends it" {
   before = in_play()
-  job = each(Job.walk(each(Direction.all)), Job.settle, Job.undo)
+  key = each(Keystroke.all)
   var expected = copy before.app
-  match job {
-    :walk(direction) => expected.walk(direction)
-    :settle => expected.let_settle()
+  match key {
+    :up => expected.walk(:up)
+    :down => expected.walk(:down)
+    :left => expected.walk(:left)
+    :right => expected.walk(:right)
+    :hold => expected.choose(:blue)
+    :plant => expected.plant()
+    :wait => expected.wait()
     :undo => expected.undo()
+    :settle => expected.let_settle()
+    :restart => expected.restart()
+    :solution => expected.show_solution()
+    :best => expected.show_best()
+    :map => expected.toggle_map()
+    :rules => expected.shows_rules = true
+    :quit => {}
   }
 
   var window = copy before
-  _ = window.press(each(keys_sent_for(job)))
-  expect window.app == expected and window.app != before.app
+  _ = window.press(each(key.sent_as))
+  expect window.app == expected and (window.app == before.app) == (key == :quit)
+  expect window.session.has_quit() == (key == :quit)
 }
 
 test "whichever key stops the settling or closes the rules does nothing else" {
@@ -341,9 +343,7 @@ test "in a small window, q quits, and no other key but Ctrl-C does anything" {
   var window = copy start
   _ = window.resize(each((79, 24), (80, 23)))
   var keys = List.filled_by(128, byte => "{Char(u8(byte))}")
-  for job in [Job.settle, :undo] + Direction.all.map(direction => Job.walk(direction)) {
-    keys.extend(keys_sent_for(job))
-  }
+  for key in Keystroke.all { keys.extend(key.sent_as) }
 
   for key in keys {
     var typed = copy window
@@ -356,28 +356,21 @@ test "in a small window, q quits, and no other key but Ctrl-C does anything" {
   }
 }
 
-type Stroke = step | turn | hold | plant | wait | undo | map | rules | settle | solve | restart
-
-table key_for(stroke: Stroke) -> Str {
-  :step    => "s"
-  :turn    => "d"
-  :hold    => "1"
-  :plant   => " "
-  :wait    => "."
-  :undo    => "u"
-  :map     => "m"
-  :rules   => "?"
-  :settle  => "\r"
-  :solve   => "V"
-  :restart => "R"
-}
+type AnyButQuit = Keystroke where it != :quit
 
 type SmallSize = (u8, u8) where it.0 < 80 or it.1 < 24
 type Beats = Int where 0 <= it <= 3
 
 // A key and the time after it, and then a spell in a small window, with a key and a time of its
 // own.
-data Round { seen: Stroke, beats: Beats, size: SmallSize, unseen: Stroke, paused_beats: Beats }
+data Round {
+  seen: AnyButQuit,
+  beats: Beats,
+  size: SmallSize,
+  unseen: AnyButQuit,
+  paused_beats: Beats,
+}
+
 type Rounds = List<Round> where it.size <= 8
 
 test "a game goes just as it would if the window had never been small" (rounds: Rounds) {
@@ -385,12 +378,12 @@ test "a game goes just as it would if the window had never been small" (rounds: 
   _ = steady.press("ssddd")
   var shrunk = copy steady
   for round in rounds {
-    expect shrunk.press(key_for(round.seen)) == steady.press(key_for(round.seen))
+    expect shrunk.press(round.seen.typed()) == steady.press(round.seen.typed())
     shrunk.wait(beat * round.beats)
     steady.wait(beat * round.beats)
 
     _ = shrunk.resize((round.size.0, round.size.1))
-    _ = shrunk.press(key_for(round.unseen))
+    _ = shrunk.press(round.unseen.typed())
     shrunk.wait(beat * round.paused_beats)
     expect shrunk.app == steady.app
 
@@ -906,7 +899,7 @@ test "u brings back the game that R cleared, just once" {
 test "Backspace brings it back too, with the spore that I'd put away, and after a second R" {
   var window = Window.new()
   _ = window.press("ssddd1RR")
-  expect window.press(each(keys_sent_for(:undo))).contains("No. 77, turn 5")
+  expect window.press(each(Keystroke.undo.sent_as)).contains("No. 77, turn 5")
   expect window.app.game.pouch == [:blue] and window.app.in_hand is none
 }
 
@@ -1047,35 +1040,25 @@ test "one wait makes the solution mine to remember, but it still doesn't count" 
   )
 }
 
-// Something that I do. What plays by itself is stopped after its spell.
-type Doing =
-  | step
-  | wait
-  | plant
-  | settle(Spell)
-  | hold
-  | undo
-  | undo_all
-  | restart
-  | solution(Spell)
-  | best(Spell)
-  | leave
+// One direction is enough here, and the map and the rules have no bearing on whose game it is.
+type GameKey = Keystroke where it is not :up | :left | :right | :map | :rules
+
+// A key that I press, and how long that goes on. What plays by itself is stopped after the spell,
+// and over a long one, undo is held down until turn 0. After quitting, I come back to the peach.
+data Doing { key: GameKey, spell: Spell = :no_time }
+
+fn Doing.new(key: GameKey, spell: Spell = :no_time) -> Doing { Doing { key, spell } }
 
 type Doings = List<Doing> where it.size <= 12
 
 fn Window.carry_out(edit self, doing: Doing) {
-  match doing {
-    :step => _ = @press("s")
-    :wait => _ = @press(".")
-    :plant => _ = @press(" ")
-    :settle(spell) => @watch_for("\r", spell)
-    :hold => _ = @press("1")
-    :undo => _ = @press("u")
-    :undo_all => while @app.game.turn > 0 { _ = @press("u") }
-    :restart => _ = @press("R")
-    :solution(spell) => @watch_for("V", spell)
-    :best(spell) => @watch_for("B", spell)
-    :leave => self = Window.reopened()
+  match doing.key {
+    :settle | :solution | :best => @watch_for(doing.key.typed(), doing.spell)
+    :undo if doing.spell is :a_while | :to_the_end and @app.game.turn > 0 => {
+      while @app.game.turn > 0 { _ = @press("u") }
+    }
+    :quit => self = Window.reopened()
+    else => _ = @press(doing.key.typed())
   }
 }
 
@@ -1089,19 +1072,19 @@ data Account {
 // Follows the game on the screen and the remembered one. It takes only the moves from the program.
 data Onlooker { game: Account, remembered: Account? }
 
-fn Onlooker.see(edit self, doing: Doing, moves: [Action]) {
-  match doing {
-    :step | :wait | :plant | :settle(_) => if moves.size > @game.moves.size { @game.is_mine = true }
+fn Onlooker.see(edit self, key: GameKey, moves: [Action]) {
+  match key {
+    :down | :wait | :plant | :settle => if moves.size > @game.moves.size { @game.is_mine = true }
     :undo => if @game.moves.is_empty() and @remembered.take() is some(back) { @game = back }
-    :restart | :solution(_) | :best(_) => {
+    :restart | :solution | :best => {
       if not @game.moves.is_empty() and (@game.is_mine or @remembered is none) {
         @remembered = @game
       }
 
       @game.is_mine = false
-      @game.moves_by_v = if doing is :solution(_) { moves.size } else { 0 }
+      @game.moves_by_v = if key == :solution { moves.size } else { 0 }
     }
-    :hold | :undo_all | :leave => {}
+    else => {}
   }
 
   @game.moves = copy moves
@@ -1123,7 +1106,7 @@ fn look_on(doings: [Doing], check: fn(edit Window, Onlooker)) {
 
   for doing in doings {
     window.carry_out(doing)
-    onlooker.see(doing, window.app.bookmark().moves)
+    onlooker.see(doing.key, window.app.bookmark().moves)
     check(edit window, onlooker)
   }
 }
@@ -1141,21 +1124,22 @@ test "whatever I do, the game that's remembered is only replaced by one that I p
   expect_to_remember(doings)
 }
 
-const interludes: List<Doing> = [
-  :step,
-  :wait,
-  :plant,
-  :settle(:no_time),
-  :settle(:one_move),
-  :hold,
-  :undo,
-  :leave,
+const interludes = [
+  Doing(:down),
+  Doing(:wait),
+  Doing(:plant),
+  Doing(:settle, :no_time),
+  Doing(:settle, :one_move),
+  Doing(:hold),
+  Doing(:undo),
+  Doing(:quit),
 ]
 
 test "that holds whichever one thing I do between watching a game and clearing it" {
   set_time_limit(120s)
   spell = each(Spell.a_while, Spell.to_the_end)
-  expect_to_remember([each(Doing.solution(spell), Doing.best(spell)), each(interludes), :restart])
+  watching = each(Doing(:solution, spell), Doing(:best, spell))
+  expect_to_remember([watching, each(interludes), Doing(:restart)])
 }
 
 test "with nothing remembered, a game that I only watched is, and the next one doesn't replace it" {
@@ -1184,10 +1168,10 @@ test "whatever I do, a game counts just if V made none of its moves" (doings: Do
 
 test "that holds however much of V's game I take back, and if I leave or clear it" {
   set_time_limit(120s)
-  watching = Doing.solution(each(Spell.no_time, Spell.one_move, Spell.a_while))
-  taking_back = each<List<Doing>>([], [:undo], [:undo_all])
-  leaving = each<List<Doing>>([], [:leave], [:restart, :undo])
-  expect_to_count_unless_v_moved([watching] + taking_back + [:wait] + leaving)
+  watching = Doing(:solution, each(Spell.no_time, Spell.one_move, Spell.a_while))
+  taking_back = each<List<Doing>>([], [Doing(:undo)], [Doing(:undo, :to_the_end)])
+  leaving = each<List<Doing>>([], [Doing(:quit)], [Doing(:restart), Doing(:undo)])
+  expect_to_count_unless_v_moved([watching] + taking_back + [Doing(:wait)] + leaving)
 }
 
 test "once I've undone all of V's steps, my own game counts" {

@@ -6,6 +6,27 @@ import ./keeper
 import ./samples { Sample }
 import ./view
 
+// The keys that act on a game, with each way that a terminal can send them.
+pub table Keystroke | sent_as: List<Text> {
+  up                | ["w", "k", "\x1b[A", "\x1bOA"]
+  down              | ["s", "j", "\x1b[B", "\x1bOB"]
+  left              | ["a", "h", "\x1b[D", "\x1bOD"]
+  right             | ["d", "l", "\x1b[C", "\x1bOC"]
+  hold              | ["1"]
+  plant             | [" "]
+  wait              | ["."]
+  undo              | ["u", "\x7f", "\x08"]
+  settle            | ["\r", "\x1bOM"]
+  restart           | ["R"]
+  solution          | ["V"]
+  best              | ["B"]
+  map               | ["m"]
+  rules             | ["?"]
+  quit              | ["q"]
+}
+
+pub fn Keystroke.typed(self) -> Text { @sent_as[0] }
+
 pub data Window { app: App, session: ui.Session }
 
 // Deals a peach afresh, whatever the notebook has.
