@@ -1,11 +1,11 @@
 // These tests run several copies of the real program, on a simulated machine with one disk.
-import codec
 import sim
 import extra/tui
 import server/scenarios { HostProcess, becomes_true, start_command }
 import ./game { Action }
 import ./main
 import ./notebook { Bookmark }
+import ./old_notebooks
 import ./samples { Sample, four, poor, quick, slow }
 import ./seal
 
@@ -13,32 +13,33 @@ fn on_a_machine(story: fn()) {
   scenarios.run(main.main, autostart: false, settings: ["XDG_STATE_HOME=state"], story)
 }
 
-type Window { process: HostProcess }
+// One running copy of the game, on a terminal of its own. To the player, that's a window.
+type Program { process: HostProcess }
 
-fn Window.open(arguments: Str = "77") -> Window {
-  window = Window { process: start_command(arguments, has_terminal: true) }
-  window.expect_to_show("MITE ON A PEACH")
-  window
+fn Program.start(arguments: Str = "77") -> Program {
+  program = Program { process: start_command(arguments, has_terminal: true) }
+  program.expect_to_show("MITE ON A PEACH")
+  program
 }
 
-fn Window.screen(self) -> Text {
+fn Program.screen(self) -> Text {
   var pane = tui.Pane.new(80, 24, 0)
   _ = pane.push(@process.terminal_output().bytes)
   pane.frame(0).text()
 }
 
-fn Window.expect_to_show(self, text: Str) {
+fn Program.expect_to_show(self, text: Str) {
   if not becomes_true(1s, () => @screen().contains(text)) { panic("no {text} in\n{@screen()}") }
 }
 
 // Types the keys, and returns the screen well before the next save would have to be made.
-fn Window.press(self, keys: Str) -> Text {
+fn Program.press(self, keys: Str) -> Text {
   @process.type_text(keys)
   scenarios.wait(100ms)
   @screen()
 }
 
-fn Window.play(self, sample: Sample) -> Text {
+fn Program.play(self, sample: Sample) -> Text {
   _ = @press("{sample.keys}\r")
   scenarios.wait(10s)
   screen = @screen()
@@ -47,7 +48,7 @@ fn Window.play(self, sample: Sample) -> Text {
 }
 
 // Returns what it wrote to standard error.
-fn Window.quit(self) -> Text {
+fn Program.quit(self) -> Text {
   @process.type_text("q")
   expect @process.wait_for_exit(5s) == 0
   @process.stderr()
@@ -55,18 +56,18 @@ fn Window.quit(self) -> Text {
 
 test "a game comes back after q and after a kill, with its spore and its undo" with scenarios {
   on_a_machine(() => {
-    first = Window.open()
+    first = Program.start()
     left = first.press("ssddd")
     expect first.quit() == ""
 
-    second = Window.open("")
+    second = Program.start("")
     expect second.screen() == left and left.contains("No. 77, turn 5")
     expect left.contains("Space plants the blue spore") and left.contains("blue x1       2 wells")
     _ = second.press(" s")
     scenarios.wait(900ms)
     second.process.signal(:kill)
 
-    third = Window.open()
+    third = Program.start()
     expect ["No. 77, turn 6", "Wells: 2 of 7", "Best: none yet"].all(
       text => third.screen().contains(text)
     )
@@ -77,7 +78,7 @@ test "a game comes back after q and after a kill, with its spore and its undo" w
 
 test "a cleared game outlasts q and a kill, until it has been brought back" with scenarios {
   on_a_machine(() => {
-    first = Window.open()
+    first = Program.start()
     left = first.press("ssddd")
     _ = first.press("Rw")
     if each(true, false) {
@@ -87,10 +88,10 @@ test "a cleared game outlasts q and a kill, until it has been brought back" with
       first.process.signal(:kill)
     }
 
-    second = Window.open("")
+    second = Program.start("")
     expect second.press("uu") == left and second.quit() == ""
 
-    third = Window.open()
+    third = Program.start()
     start = third.press("uuuuu")
     expect start.contains("No. 77, turn 0") and not start.contains("brings back")
     expect third.press("u") == start
@@ -99,54 +100,54 @@ test "a cleared game outlasts q and a kill, until it has been brought back" with
 
 test "however it's stopped, but for a kill, the very last key is kept" with scenarios {
   on_a_machine(() => {
-    window = Window.open()
-    _ = window.press("ssddd")
+    program = Program.start()
+    _ = program.press("ssddd")
     ending = each("q", "\x03", "term", "hangup")
-    window.process.type_text("1")
+    program.process.type_text("1")
     match ending {
       "term" | "hangup" => {
         scenarios.wait(1ms)
-        window.process.signal(if ending == "term" { :term } else { :hup })
+        program.process.signal(if ending == "term" { :term } else { :hup })
       }
-      else => window.process.type_text(ending)
+      else => program.process.type_text(ending)
     }
 
-    expect window.process.wait_for_exit(5s) is not none and window.process.stderr() == ""
-    screen = Window.open("").screen()
+    expect program.process.wait_for_exit(5s) is not none and program.process.stderr() == ""
+    screen = Program.start("").screen()
     expect screen.contains("No. 77, turn 5") and screen.contains("Press a spore's number")
   })
 }
 
 test "the last moves are saved even if the window is then too small" with scenarios {
   on_a_machine(() => {
-    window = Window.open()
-    _ = window.press("sss")
-    window.process.resize(79, 24)
+    program = Program.start()
+    _ = program.press("sss")
+    program.process.resize(79, 24)
     scenarios.wait(900ms)
-    window.process.signal(:kill)
-    expect Window.open().screen().contains("No. 77, turn 3")
+    program.process.signal(:kill)
+    expect Program.start().screen().contains("No. 77, turn 3")
   })
 }
 
 test "the best outlasts worse games, undoing and quitting" with scenarios {
   set_time_limit(120s)
   on_a_machine(() => {
-    window = Window.open()
+    program = Program.start()
     for index, sample in [poor, four, slow, quick, four, quick] {
-      _ = window.press("R")
-      expect window.play(sample).contains("new best") == (index < 4)
+      _ = program.press("R")
+      expect program.play(sample).contains("new best") == (index < 4)
     }
 
-    _ = window.press("u")
-    expect window.quit() == ""
-    screen = Window.open().screen()
+    _ = program.press("u")
+    expect program.quit() == ""
+    screen = Program.start().screen()
     expect screen.contains("No. 77, turn 26") and quick.is_best_on(screen)
   })
 }
 
 test "the solution still doesn't count when I come back to it" with scenarios {
   on_a_machine(() => {
-    first = Window.open()
+    first = Program.start()
     _ = first.press("V")
     scenarios.wait(30s)
     ended = first.screen()
@@ -155,7 +156,7 @@ test "the solution still doesn't count when I come back to it" with scenarios {
     )
     expect first.quit() == ""
 
-    second = Window.open()
+    second = Program.start()
     expect second.screen() == ended and second.press("u") != ended
     _ = second.press("\r")
     scenarios.wait(10s)
@@ -168,28 +169,28 @@ test "the solution still doesn't count when I come back to it" with scenarios {
 test "with no number, it opens the game that changed last, even if the clock went back"
     with scenarios {
   on_a_machine(() => {
-    first = Window.open("78")
+    first = Program.start("78")
     _ = first.press("ww")
     expect first.quit() == ""
     scenarios.move_clock(each(0s, -scenarios.day))
 
     // Looking at a peach, and keys that do nothing, aren't changes.
-    second = Window.open()
+    second = Program.start()
     _ = second.press("s")
     expect second.press("N").contains("No. 78, turn 2")
     _ = second.press("m1 BNRu")
     expect second.quit() == ""
-    expect Window.open("").screen().contains("No. 77, turn 1")
+    expect Program.start("").screen().contains("No. 77, turn 1")
   })
 }
 
 test "with no number, it picks at random if the last game has settled" with scenarios {
   on_a_machine(() => {
-    first = Window.open("76")
+    first = Program.start("76")
     _ = first.press("sN")
     _ = first.play(poor)
     expect first.quit() == ""
-    expect Window.open("").screen().contains(", turn 0")
+    expect Program.start("").screen().contains(", turn 0")
   })
 }
 
@@ -204,73 +205,73 @@ test "if the notebook can't be read, I can still play, it says so, and the file 
       ("state", "{file}: it isn't a folder"),
     )
     if damaged == file {
-      first = Window.open()
+      first = Program.start()
       _ = first.play(poor)
       expect first.quit() == ""
     }
 
     scenarios.write_file(damaged, "junk")
-    window = Window.open()
-    expect window.screen().contains("No. 77, turn 0")
-      and window.screen().contains("The notebook isn't saving")
-    screen = window.play(quick)
+    program = Program.start()
+    expect program.screen().contains("No. 77, turn 0")
+      and program.screen().contains("The notebook isn't saving")
+    screen = program.play(quick)
     expect screen.contains("A new best! Not saving") and quick.is_best_on(screen)
-    expect window.press("V").contains("Doesn't count. Not saving")
-    expect window.quit() == "mite: the notebook isn't saving: {why}\n"
+    expect program.press("V").contains("Doesn't count. Not saving")
+    expect program.quit() == "mite: the notebook isn't saving: {why}\n"
     expect scenarios.read_file(damaged) == "junk"
   })
 }
 
 test "a game that couldn't be read at the start isn't overwritten once it can be" with scenarios {
   on_a_machine(() => {
-    first = Window.open()
+    first = Program.start()
     _ = first.press("sss")
     expect first.quit() == ""
     whole = seal.encode(saved())
 
     scenarios.write_file(file, "junk")
-    second = Window.open()
+    second = Program.start()
     scenarios.write_file(file, whole)
     _ = second.press("w")
     scenarios.wait(1s)
     expect second.screen().contains("The notebook isn't saving") and second.quit().lines().size == 1
-    expect Window.open().screen().contains("No. 77, turn 3")
+    expect Program.start().screen().contains("No. 77, turn 3")
   })
 }
 
 test "a notebook that's damaged during play is left as it is" with scenarios {
   on_a_machine(() => {
-    window = Window.open()
-    _ = window.press("sss")
+    program = Program.start()
+    _ = program.press("sss")
     scenarios.write_file(file, "junk")
-    _ = window.press("s")
-    window.expect_to_show("The notebook isn't saving")
-    expect window.quit().lines().size == 1 and scenarios.read_file(file) == "junk"
+    _ = program.press("s")
+    program.expect_to_show("The notebook isn't saving")
+    expect program.quit().lines().size == 1 and scenarios.read_file(file) == "junk"
   })
 }
 
 test "while the disk is full it says so, and nothing is lost if there's room in time"
     with scenarios {
   on_a_machine(() => {
-    window = Window.open()
-    _ = window.press("s")
+    program = Program.start()
+    _ = program.press("s")
     scenarios.wait(1s)
     scenarios.set_disk_fault(:full)
-    _ = window.press("sN")
-    expect window.press("www").contains("No. 78, turn 3")
-    window.expect_to_show("The notebook isn't saving")
+    _ = program.press("sN")
+    expect program.press("www").contains("No. 78, turn 3")
+    program.expect_to_show("The notebook isn't saving")
 
     if each(true, false) {
       scenarios.set_disk_fault(:ok)
       scenarios.wait(1s)
-      expect not window.screen().contains("saving") and window.quit() == ""
-      expect Window.open().screen().contains("No. 77, turn 2")
-      expect Window.open("").screen().contains("No. 78, turn 3")
+      expect not program.screen().contains("saving") and program.quit() == ""
+      expect Program.start().screen().contains("No. 77, turn 2")
+      expect Program.start("").screen().contains("No. 78, turn 3")
     } else {
-      message = window.quit()
+      message = program.quit()
       expect message.lines().size == 1 and message.contains(file)
       scenarios.set_disk_fault(:ok)
-      expect Window.open("").screen().contains("No. 77, turn 1")
+      expect Program.start("").screen().contains("No. 77, turn 1")
     }
   })
 }
@@ -285,21 +286,21 @@ fn saved() -> Notebook {
 
 test "a kept game that the rules refuse is left alone, and other peaches are saved" with scenarios {
   on_a_machine(() => {
-    first = Window.open()
+    first = Program.start()
     _ = first.press("sss")
     expect first.quit() == ""
 
     // The window finds out as it opens the peach, or only when it comes to save.
-    early = if each(true, false) { some(Window.open()) } else { none }
+    early = if each(true, false) { some(Program.start()) } else { none }
     var spoiled = saved()
     spoiled.pages[77].bookmark.moves[1] = :plant(:blue)
     scenarios.write_file(file, seal.encode(spoiled))
-    window = early else Window.open()
+    program = early else Program.start()
 
-    expect window.press("Rd").contains("No. 77, turn 1")
-    window.expect_to_show("The notebook isn't saving")
-    expect not window.press("Nww").contains("saving")
-    expect window.quit()
+    expect program.press("Rd").contains("No. 77, turn 1")
+    program.expect_to_show("The notebook isn't saving")
+    expect not program.press("Nww").contains("saving")
+    expect program.quit()
       == "mite: the notebook isn't saving: {file}: what's kept for peach 77 breaks the rules\n"
     expect saved().pages[77] == spoiled.pages[77] and saved().pages[78].bookmark.moves.size == 2
   })
@@ -307,7 +308,7 @@ test "a kept game that the rules refuse is left alone, and other peaches are sav
 
 test "two windows keep each other's bests and games, and the later game on a peach" with scenarios {
   on_a_machine(() => {
-    (first, second) = (Window.open(), Window.open())
+    (first, second) = (Program.start(), Program.start())
     _ = first.play(quick)
     expect quick.is_best_on(second.screen()) and second.screen().contains("No. 77, turn 0")
     screen = second.play(poor)
@@ -315,7 +316,7 @@ test "two windows keep each other's bests and games, and the later game on a pea
     _ = second.press("Nww")
     expect second.quit() == "" and first.quit() == ""
 
-    third = Window.open()
+    third = Program.start()
     expect quick.is_best_on(third.screen()) and poor.has_settled_on(third.screen())
     expect third.press("N").contains("No. 78, turn 2")
   })
@@ -323,20 +324,20 @@ test "two windows keep each other's bests and games, and the later game on a pea
 
 test "of two windows' cleared games, the one that goes with the later game is kept" with scenarios {
   on_a_machine(() => {
-    (first, second) = (Window.open(), Window.open())
+    (first, second) = (Program.start(), Program.start())
     _ = first.press("sssR")
     _ = second.press("wwR")
     _ = first.press("d")
     scenarios.wait(1s)
     expect first.quit() == ""
-    expect Window.open().press("uu").contains("No. 77, turn 3")
+    expect Program.start().press("uu").contains("No. 77, turn 3")
     expect second.press("u").contains("No. 77, turn 2")
   })
 }
 
 test "a window opens a peach as the other has left it" with scenarios {
   on_a_machine(() => {
-    (first, second) = (Window.open(), Window.open("78"))
+    (first, second) = (Program.start(), Program.start("78"))
     _ = second.press("ww")
     expect second.quit() == ""
     expect first.press("N").contains("No. 78, turn 2")
@@ -345,19 +346,19 @@ test "a window opens a peach as the other has left it" with scenarios {
 
 test "the game that changed last is kept, even if the other is saved after it" with scenarios {
   on_a_machine(() => {
-    (first, second) = (Window.open(), Window.open())
+    (first, second) = (Program.start(), Program.start())
     scenarios.wait(1ms * each(0, 60, 120, 180))
     first.process.type_text("sss")
     scenarios.wait(5ms)
     second.process.type_text("w")
     expect second.quit() == "" and first.quit() == ""
-    expect Window.open().screen().contains("No. 77, turn 1")
+    expect Program.start().screen().contains("No. 77, turn 1")
   })
 }
 
 test "a result isn't announced if the other window has only just beaten it" with scenarios {
   on_a_machine(() => {
-    (first, second) = (Window.open(), Window.open())
+    (first, second) = (Program.start(), Program.start())
     _ = first.press(quick.keys + ".".repeat(157))
     _ = second.press(poor.keys + ".".repeat(193))
     scenarios.wait(1s)
@@ -382,13 +383,13 @@ test "windows that save at the same time lose nothing, in whatever order they go
 
     page = Page { bookmark, changed: Moment.epoch(), best: none, is_listed: true }
     scenarios.write_file(file, seal.encode(Notebook { pages: Map.of_pairs([(77, page)]) }))
-    windows = [Window.open("1"), Window.open("77"), Window.open("77")]
+    programs = [Program.start("1"), Program.start("77"), Program.start("77")]
     keys = ["ww", ".", "us"]
     _ = simulate(only: [], () => {
       sim.set_max_delay(100ms)
       tasks.map_index(3, index => {
-        windows[index].process.type_text("{keys[index]}q")
-        expect windows[index].process.wait_for_exit(60s) == 0
+        programs[index].process.type_text("{keys[index]}q")
+        expect programs[index].process.wait_for_exit(60s) == 0
       })
     })
 
@@ -402,12 +403,12 @@ test "whatever stops it as it saves, the notebook can be read and has all that i
     with scenarios {
   set_time_limit(120s)
   on_a_machine(() => {
-    first = Window.open()
+    first = Program.start()
     _ = first.press("sssNww")
     expect first.quit() == ""
     before = saved()
 
-    second = Window.open()
+    second = Program.start()
     _ = simulate(() => {
       second.process.type_text("dq")
       second.process.wait_for_exit(60s)
@@ -422,23 +423,23 @@ test "whatever stops it as it saves, the notebook can be read and has all that i
 test "once a damaged notebook is moved away, my games and bests are put in a new one"
     with scenarios {
   on_a_machine(() => {
-    window = Window.open()
-    _ = window.play(quick)
-    _ = window.press("Nww")
+    program = Program.start()
+    _ = program.play(quick)
+    _ = program.press("Nww")
     scenarios.wait(1s)
     scenarios.write_file(file, "junk")
-    window.expect_to_show("The notebook isn't saving")
+    program.expect_to_show("The notebook isn't saving")
     scenarios.remove_file(file)
     scenarios.wait(1s)
-    expect not window.screen().contains("saving")
+    expect not program.screen().contains("saving")
 
-    rows = window.press("p").lines().filter(line => line.contains("No. "))
+    rows = program.press("p").lines().filter(line => line.contains("No. "))
     expect rows.size == 2 and rows[0].contains("No. 78") and rows[1].contains("No. 77")
     expect rows[1].contains("7 wells, {quick.plantings}")
-    _ = window.press("p")
-    expect window.quit() == ""
+    _ = program.press("p")
+    expect program.quit() == ""
 
-    back = Window.open()
+    back = Program.start()
     expect quick.has_settled_on(back.screen()) and quick.is_best_on(back.screen())
     expect back.press("N").contains("No. 78, turn 2")
   })
@@ -446,15 +447,15 @@ test "once a damaged notebook is moved away, my games and bests are put in a new
 
 test "quitting just after an older copy has replaced the notebook loses nothing" with scenarios {
   on_a_machine(() => {
-    window = Window.open()
-    _ = window.press("ss")
+    program = Program.start()
+    _ = program.press("ss")
     scenarios.wait(1s)
     older = saved_bytes()
-    _ = window.press("R")
-    _ = window.play(quick)
+    _ = program.press("R")
+    _ = program.play(quick)
     scenarios.write_file(file, older)
-    expect window.quit() == ""
-    screen = Window.open().screen()
+    expect program.quit() == ""
+    screen = Program.start().screen()
     expect quick.has_settled_on(screen) and quick.is_best_on(screen)
   })
 }
@@ -469,7 +470,7 @@ type Events = List<Event> where it.size <= 10
 data Entry { number: u32, turn: Int, has_best: Bool }
 
 // Reads it from the sidebar.
-fn Window.entry(self) -> Entry {
+fn Program.entry(self) -> Entry {
   screen = @screen()
   (number, some(rest)) = (screen.cut_text("No. ").1 else "").cut_text(", turn ")
     else panic("there's no game in\n{screen}")
@@ -495,14 +496,14 @@ test "whatever becomes of the file, it ends up with each peach's latest game and
 ) with scenarios {
   set_time_limit(120s)
   on_a_machine(() => {
-    windows = [Window.open("77"), Window.open("78")]
+    programs = [Program.start("77"), Program.start("78")]
     var expected = List<Entry>(), backup: List<u8>? = none
     for event in [Event.play(0, :wait), :play(1, :wait), :pause] + events {
       match event {
         :play(side, deed) => {
-          before = windows[side].entry()
-          _ = windows[side].press(keys_for(deed))
-          var now = windows[side].entry()
+          before = programs[side].entry()
+          _ = programs[side].press(keys_for(deed))
+          var now = programs[side].entry()
           if deed == :next_peach or now == before { continue }
           if expected.find_where(entry => entry.number == now.number) is some(at) {
             if expected.remove(at).has_best { now.has_best = true }
@@ -520,13 +521,13 @@ test "whatever becomes of the file, it ends up with each peach's latest game and
 
     if scenarios.read_file(file) == "junk" {
       scenarios.wait(1s)
-      expect windows.all(window => window.screen().contains("saving"))
+      expect programs.all(program => program.screen().contains("saving"))
       scenarios.remove_file(file)
     }
 
     if is_killed { scenarios.wait(1s) }
-    for window in windows {
-      if is_killed { window.process.signal(:kill) } else { expect window.quit() == "" }
+    for program in programs {
+      if is_killed { program.process.signal(:kill) } else { expect program.quit() == "" }
     }
 
     pages = saved().pages.entry_list().sorted_by(page => -page.value.changed.micros())
@@ -540,12 +541,12 @@ test "whatever becomes of the file, it ends up with each peach's latest game and
 
 test "a peach that I only looked at is put back, and one that I never opened isn't" with scenarios {
   on_a_machine(() => {
-    first = Window.open()
+    first = Program.start()
     _ = first.press("sssRNwwNd")
     expect first.quit() == ""
     before = saved()
 
-    second = Window.open()
+    second = Program.start()
     _ = second.press("Np")
     scenarios.remove_file(file)
     scenarios.wait(1s)
@@ -555,18 +556,18 @@ test "a peach that I only looked at is put back, and one that I never opened isn
 
 test "until a game can be put back, it warns, and the peach stays in the list" with scenarios {
   on_a_machine(() => {
-    window = Window.open()
-    _ = window.press("sssN")
+    program = Program.start()
+    _ = program.press("sssN")
     scenarios.remove_file(file)
     scenarios.set_disk_fault(:full)
-    window.expect_to_show("The notebook isn't saving")
-    expect window.press("p").contains("No. 77")
+    program.expect_to_show("The notebook isn't saving")
+    expect program.press("p").contains("No. 77")
 
     if each(true, false) {
       scenarios.set_disk_fault(:ok)
-      expect window.quit() == "" and saved().pages[77].bookmark.moves.size == 3
+      expect program.quit() == "" and saved().pages[77].bookmark.moves.size == 3
     } else {
-      expect window.quit().starts_with("mite: the notebook isn't saving")
+      expect program.quit().starts_with("mite: the notebook isn't saving")
     }
   })
 }
@@ -574,7 +575,7 @@ test "until a game can be put back, it warns, and the peach stays in the list" w
 test "a page that breaks the rules is never put back, and my game is once that has gone"
     with scenarios {
   on_a_machine(() => {
-    first = Window.open()
+    first = Program.start()
     _ = first.press("sss")
     scenarios.wait(1s)
     var spoiled = saved()
@@ -583,26 +584,26 @@ test "a page that breaks the rules is never put back, and my game is once that h
     first.expect_to_show("The notebook isn't saving")
 
     // A window that opens it now has only the game that it starts afresh.
-    (window, turn) = if each(true, false) {
+    (program, turn) = if each(true, false) {
       (first, 3)
     } else {
       expect first.quit().contains("breaks the rules")
-      second = Window.open()
+      second = Program.start()
       _ = second.press("d")
       (second, 1)
     }
 
     expect saved() == spoiled
     scenarios.remove_file(file)
-    expect window.quit() == ""
-    expect Window.open().screen().contains("No. 77, turn {turn}")
+    expect program.quit() == ""
+    expect Program.start().screen().contains("No. 77, turn {turn}")
   })
 }
 
 test "with one bit of the notebook changed, it warns, shows nothing of it, and leaves it"
     with scenarios {
   on_a_machine(() => {
-    first = Window.open()
+    first = Program.start()
     _ = first.play(quick)
     _ = first.press("Rss")
     expect first.quit() == ""
@@ -612,43 +613,25 @@ test "with one bit of the notebook changed, it warns, shows nothing of it, and l
     damaged[(damaged.find_bytes([0x18, 77]) else panic("77 is written so")) + 1] ^= 1
     scenarios.write_file(file, damaged)
 
-    window = Window.open()
+    program = Program.start()
     expect ["No. 77, turn 0", "Best: none yet", "The notebook isn't saving"].all(
-      text => window.screen().contains(text)
+      text => program.screen().contains(text)
     )
-    expect window.press("p").contains("NOTEBOOK: 0 peaches")
-    _ = window.press("pss")
-    expect window.quit()
+    expect program.press("p").contains("NOTEBOOK: 0 peaches")
+    _ = program.press("pss")
+    expect program.quit()
       == "mite: the notebook isn't saving: {file}: it's damaged, or isn't a notebook\n"
     expect saved_bytes() == damaged
   })
 }
 
-// The program wrote this before notebooks had checksums, after playing `quick` and typing `Rssq`.
-fn notebook_with_no_checksum() -> List<u8> {
-  quick_moves =
-    "78bbc13682c03afec13682c03afec13682c03afec13682c0ac84c1585ec00009c13682c0ac84c13682c0"
-      + "0655c13682c00655c13682c00655c13682c00655c13682c00655c13682c00655c13682c06348c13682c0"
-      + "6348c13682c06348c13682c06348c13682c00655c1585ec03677c13682c06348c13682c06348c13682c0"
-      + "0655c13682c00655c13682c03afec13682c03afec13682c03afec13682c03afec13682c03afec13682c0"
-      + "3afec1585ec0a1ed"
-      + "c08ec5".repeat(158)
-  hex = "812f3e62184d8438144c51b2aee2df823407137c"
-    + quick_moves
-    + "835403908fb8a903181a07011e433aa60a7f6406853407b351d5827ae21af462c13682c0ac84c13682c0"
-    + "ac84e00001833407b3517ae2"
-    + quick_moves
-    + "e001"
-  codec.from_hex(hex) else panic("it's hex")
-}
-
 test "a notebook from before there were checksums opens with its best and its cleared game"
     with scenarios {
   on_a_machine(() => {
-    scenarios.write_file(file, notebook_with_no_checksum())
-    window = Window.open()
-    expect window.screen().contains("No. 77, turn 2") and quick.is_best_on(window.screen())
-    expect quick.has_settled_on(window.press("uuu")) and window.quit() == ""
-    expect quick.has_settled_on(Window.open().screen())
+    scenarios.write_file(file, old_notebooks.with_no_checksum())
+    program = Program.start()
+    expect program.screen().contains("No. 77, turn 2") and quick.is_best_on(program.screen())
+    expect quick.has_settled_on(program.press("uuu")) and program.quit() == ""
+    expect quick.has_settled_on(Program.start().screen())
   })
 }

@@ -1,7 +1,7 @@
-import codec
 import system { FakeDisk }
 import ./app { App }
 import ./notebook { Page }
+import ./old_notebooks
 import ./samples { at_home }
 
 with Env = at_home(), Fs, Disk, FileInfo, FileControl = FakeDisk.new()
@@ -31,13 +31,8 @@ test "what's saved is read back, beside what was there" {
   expect exchange([]) == saved
 }
 
-// The program wrote this before pages had cleared games, after `sssRssdddNVx` on peach 77.
-const older_notebook = "812f3e64184d8438144c51b2aee2dfe0011e85cbdef17c6406843407b351d5827ae265"
-  + "c13682c0ac84c13682c0ac84c13682c00655c13682c00655c13682c00655c036770001"
-  + "184e8438144c51b2aee2dfe0001ea957e7f17c6406843407b351d5827ae260e00000"
-
 test "a notebook from before there were cleared games still opens, and can be added to" {
-  Fs.files[file] = codec.from_hex(older_notebook) else panic("it's hex")
+  Fs.files[file] = old_notebooks.with_no_cleared_games()
   pages = exchange([]).pages
   var app = App.new(77)
   app.resume(pages[77])
@@ -84,7 +79,7 @@ test "whatever has been saved, any one changed bit makes the notebook damaged" (
 }
 
 test "an older notebook is left as it is until it's saved, and then any changed bit shows" {
-  older = codec.from_hex(older_notebook) else panic("it's hex")
+  older = old_notebooks.with_no_cleared_games()
   Fs.files[file] = older
   _ = exchange([])
   expect Fs.files[file] == older
