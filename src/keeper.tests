@@ -1,4 +1,6 @@
 // These tests run several copies of the real program, on a simulated machine with one disk.
+import file_details
+import io
 import sim
 import extra/tui
 import server/scenarios { HostProcess, becomes_true, start_command }
@@ -219,6 +221,21 @@ test "if the notebook can't be read, I can still play, it says so, and the file 
     expect program.press("V").contains("Doesn't count. Not saving")
     expect program.quit() == "mite: the notebook isn't saving: {why}\n"
     expect scenarios.read_file(damaged) == "junk"
+  })
+}
+
+test "a named pipe in the notebook's place is left there, and I can still play" with scenarios {
+  on_a_machine(() => {
+    io.make_folders("state/mite")
+    file_details.make_pipe("state/mite/notebook", 0x180)
+    program = Program.start()
+    screen = program.press("ss")
+    expect screen.contains("No. 77, turn 2") and screen.contains("The notebook isn't saving")
+
+    message = program.quit()
+    expect message.lines().size == 1
+    expect message.starts_with("mite: the notebook isn't saving: {file}")
+    expect io.stat("state/mite/notebook")?.kind == :pipe
   })
 }
 
@@ -633,5 +650,46 @@ test "a notebook from before there were checksums opens with its best and its cl
     expect program.screen().contains("No. 77, turn 2") and quick.is_best_on(program.screen())
     expect quick.has_settled_on(program.press("uuu")) and program.quit() == ""
     expect quick.has_settled_on(Program.start().screen())
+  })
+}
+
+test "a notebook with a watched game, an unlisted page and a cleared game opens as it was left"
+    with scenarios {
+  on_a_machine(() => {
+    scenarios.write_file(file, old_notebooks.with_three_pages())
+    program = Program.start()
+    expect ["No. 77, turn 157", "This game doesn't count"].all(
+      text => program.screen().contains(text)
+    )
+
+    rows = program.press("p").lines().filter(line => line.contains("No. "))
+    expect rows.map(row => row.words().list().join(" "))
+      == ["> No. 79 0 wells, 0 plantings by turn 0 turn 1", "No. 77 no best settled"]
+    expect program.press("pR").contains("u brings back the game that you cleared at turn 5.")
+
+    next = program.press("N")
+    expect next.contains("No. 78, turn 0")
+    expect not ["count", "saving", "new best"].any(notice => next.contains(notice))
+    back = program.press("Nuu")
+    expect back.contains("No. 79, turn 215") and back.contains("Settled.")
+  })
+}
+
+test "the same keys write the same bytes as an earlier build did, but for the times"
+    with scenarios {
+  on_a_machine(() => {
+    program = Program.start()
+    for keys in ["ssdddV", "NVxN\r"] {
+      _ = program.press(keys)
+      scenarios.wait(30s)
+    }
+
+    _ = program.press("Rw")
+    expect program.quit() == ""
+
+    earlier = seal.decode(old_notebooks.with_three_pages()) else panic("it's damaged")
+    var written = saved()
+    for number, page in earlier.pages { written.pages[number].changed = page.changed }
+    expect seal.encode(written) == old_notebooks.with_three_pages()
   })
 }

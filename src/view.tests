@@ -1230,3 +1230,61 @@ test "a refused key and the settling still have the bottom line, whatever the ma
   text = window.press(quick.keys + to_the_violet_spore + key)
   expect missed_wells_on(text) == 1 and bottom_line(text) == line
 }
+
+test "the bottom line sends her after a spore until there are none left" {
+  var window = Window.new()
+  start = "Walk onto a spore, such as *1, to pick it up. Press ? for the rules."
+  expect bottom_line(window.press("")) == start
+  expect window.press("p").contains("A peach is entered here with her first step or wait on it.")
+  expect bottom_line(window.press("p" + ".".repeat(189))) == start
+  expect bottom_line(window.press(".")) == "There are no spores left. Enter lets the peach settle."
+  expect bottom_line(window.press("V")) == "Here's one way to reach every well. Any key stops."
+}
+
+test "once the peach has settled, the bottom line gives the score and what to do next" {
+  var window = Window.new()
+  lost = window.play(poor)
+  expect sidebar_of(lost).has("final score")
+  expect bottom_line(lost)
+    == "Settled. Her roads reach 2 of 7 wells. R tries again, and V shows a way."
+
+  _ = window.press("R")
+  expect bottom_line(window.play(quick))
+    == "Settled. Her roads reach 7 of 7 wells. A feast! N picks a new peach."
+  expect bottom_line(window.press("B")) == "Here's your best game. Any key takes over."
+}
+
+test "with a second spore of one mold, she can't plant where she has just planted" {
+  var window = Window.new()
+  both = window.press("aaawaaaaaaaaa")
+  expect both.contains("No. 77, turn 13") and sidebar_of(both).has("*4 gray x2       0 wells")
+  one = window.press(" 4")
+  expect one.contains("No. 77, turn 13") and sidebar_of(one).has("*4 gray x1         can't")
+  expect bottom_line(one) == "There's mold here already."
+}
+
+test "she can't plant beside a rival, and keeps the spore" {
+  var window = Window.new()
+  text = window.press("ssdddsssssssaaa ")
+  expect text.contains("No. 77, turn 15") and sidebar_of(text).has("*1 blue x1         can't")
+  expect bottom_line(text) == "That's too close to a rival mold."
+}
+
+test "a larger window has the same text in its middle, and nothing around it" {
+  var usual = Window.new(), large = Window.new(size: (100, 30))
+  expected = usual.press("ssddd").lines()
+  lines = large.press("ssddd").lines()
+  for row in 0..30 {
+    shifted = if 3 <= row < 27 { " ".repeat(10) + expected[row - 3] } else { "" }
+    expect (lines.get(row) else "").trim_end() == shifted.trim_end()
+  }
+}
+
+test "a game stays mine to remember after I undo my own moves in it" {
+  var window = Window.new()
+  _ = window.press("ssdddV")
+  expect window.watch().contains("No. 77, turn 157")
+  expect window.press("u").contains("No. 77, turn 74")
+  expect window.press(".u").contains("No. 77, turn 74")
+  expect offer_on(window.press("R")) == 74
+}
