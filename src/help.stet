@@ -54,12 +54,19 @@ pub fn advice(app: App) -> Text {
   "Walk onto a spore, such as *1, to pick it up. Press ? for the rules."
 }
 
+const not_saving = "The notebook isn't saving"
+
+// The list's notice, which is about no one game.
+pub fn saving_notice(is_saving: Bool) -> Str {
+  if is_saving { "" } else { not_saving }
+}
+
 // This has one row of the sidebar. A game that doesn't count is never a new best.
 pub table notice(is_saving: Bool, counts: Bool, is_new_best: Bool) -> Str {
   true  | true  | false => ""
   true  | true  | true  => "That's a new best!"
   true  | false | _     => "This game doesn't count"
-  false | true  | false => "The notebook isn't saving"
+  false | true  | false => not_saving
   false | true  | true  => "A new best! Not saving"
   false | false | _     => "Doesn't count. Not saving"
 }
