@@ -1,6 +1,8 @@
 // On peach 1, a green spore lies three steps below the nest.
 import colors { ColorSupport }
+import extra/tui
 import ./grid { Spot, spot_at }
+import ./peach { Mold }
 import ./orchard
 import ./game { Action, Game }
 import ./samples { Sample, four, poor, quick, slow }
