@@ -1,5 +1,6 @@
 // What several files' tests share.
 import system { FakeEnv }
+import ./game { Action }
 
 pub fn at_home() -> FakeEnv {
   var env = FakeEnv.new()
@@ -49,4 +50,21 @@ pub fn Sample.is_best_on(self, screen: Str) -> Bool {
 
 pub fn Sample.has_settled_on(self, screen: Str) -> Bool {
   screen.contains("No. 77, turn {@last_turn}") and screen.contains("reach {@wells} of 7 wells")
+}
+
+// On peach 77, these keys pick up a spore of each mold.
+pub const fills_the_pouch = "aaaassdddddddssssdddwwwwwwwwww"
+
+// This plants whichever spore is in her hand, which on peach 1 is always the solution's.
+pub fn keys_of(actions: [Action]) -> Text {
+  var keys = ""
+  for action in actions {
+    keys.add(match action {
+      :walk(direction) => ["w", "s", "a", "d"][Int(direction)]
+      :wait => "."
+      :plant(_) => " "
+    })
+  }
+
+  keys
 }

@@ -1,24 +1,21 @@
 // On peach 1, a green spore lies three steps below the nest.
 import colors { ColorSupport }
 import extra/tui
-import ./grid { Spot, spot_at }
-import ./peach { Mold }
-import ./orchard
 import ./game { Action, Game }
-import ./samples { Sample, four, poor, quick, slow }
+import ./grid { spot_at }
 import ./notebook { Draft }
+import ./orchard
+import ./peach { Mold }
 import ./results { Finished }
-import ./routes
+import ./samples { Sample, fills_the_pouch, four, keys_of, poor, quick, slow }
+import ./screens {
+  Looks, board_of, bottom_line, cell_at, cell_on_map, holds_blue_at_turn_5, offer_on, paired_in,
+  sidebar_of,
+}
 import ./storage
 import ./window { Keystroke, Spell, Window, beat }
 
 with view
-
-test "the first screen has the mite in her nest" {
-  var window = Window.new(1)
-  text = window.press("")
-  expect text.contains("##}\{##") and text.contains("No. 1, turn 0")
-}
 
 test "arrows, wasd and hjkl all walk" {
   var window = Window.new(1)
@@ -54,126 +51,6 @@ test "waiting until the peach settles shows the score" {
 test "a small window asks for more room" {
   var window = Window.new(1, size: each((79, 24), (80, 23)))
   expect window.press("").contains("Enlarge")
-}
-
-test "the board shows the roads of the spore in her hand, and planting keeps them" {
-  var window = Window.new(1)
-  previewed = board_of(window.press("msss"))
-  expect board_of(window.press("2")) != previewed
-  expect board_of(window.press("2 ")) == previewed
-}
-
-fn board_of(text: Str) -> List<Text> {
-  text.lines()[..board.rows].map(line => line.pad_end(80).first_bytes(board.columns))
-}
-
-test "the wells that the roads will reach are marked and counted" {
-  var window = Window.new(1)
-  expect window.press("").contains("Wells: 0 of 7")
-  text = window.press("m" + keys_of(orchard.pick(1).solution))
-  expect text.contains("Wells: 7 of 7") and not board_of(text).any(line => line.contains("()"))
-}
-
-// Plays some of the solution, and compares the screen with a game that really waits to the end.
-test "the map and the counts show what waiting really ends in" {
-  (number, moves, waits) = each(
-    (1, 0, 0),
-    (1, 3, 0),
-    (1, 10, 0),
-    (1, 17, 0),
-    (1, 30, 0),
-    (1, 71, 0),  // the whole solution
-    (1, 0, 300),
-    (1, 20, 300),
-    (1, 71, 300),
-    (5, 0, 300),  // roads that miss the nest
-  )
-  var window = Window.new(u32(number))
-  solution = orchard.pick(u32(number)).solution
-  text = window.press("m" + keys_of(solution[..moves]) + ".".repeat(waits))
-  expect text.contains("Wells: {waited_out(window.app.game).score()} of 7")
-
-  var shown = copy window.app.game
-  if window.app.in_hand is some(mold) and window.app.game.after(:plant(mold)) is some(planted) {
-    shown = planted
-    row = text.lines().first_where(line => line.contains("{mold.name} x")) else panic("no row")
-    expect row.contains(" {waited_out(shown).score()} well")
-  }
-
-  end = waited_out(shown)
-  from_nest = routes.distances(end.peach, end.nest)
-  board = board_of(text)
-  for spot in 0..grid.area {
-    column = 1 + 2 * (spot % 26)
-    expect board[1 + spot / 26][column..column + 2]
-      == plain_marks(window.app.game, spot, end.peach.is_bare(spot), from_nest[spot] is not none)
-  }
-}
-
-fn waited_out(start: Game) -> Game {
-  var end = copy start
-  while not end.is_over() { end.act(:wait) }
-  end
-}
-
-fn plain_marks(now: Game, spot: Spot, ends_bare: Bool, is_joined: Bool) -> Text {
-  if spot == now.mite { return "}\{" }
-  if now.wells.has(spot) {
-    return if is_joined { "<>" } else { "()" }
-  }
-
-  if grid.squared_distance(spot, now.nest) <= 2 { return "##" }
-  if now.spores.first_where(spore => spore.spot == spot) is some(spore) {
-    return "*{Int(spore.mold) + 1}"
-  }
-
-  if now.peach.cells[spot] is :mold(mold) { return ["%%", "&&", "@@", "XX"][Int(mold)] }
-  if ends_bare {
-    return if is_joined { "::" } else { ". " }
-  }
-
-  if now.peach.bruised[spot] { "~ " } else { "  " }
-}
-
-test "the round peach shows the same cells as the map, even across its edges" {
-  var window = Window.new(1)
-  round = window.press(each("", "sss", "d".repeat(13), "w".repeat(10))).lines()
-  flat = board_of(window.press("m"))
-  for south in -6..=6 {
-    for east in -6..=6 {
-      spot = grid.shifted(window.app.game.mite, east, south)
-      (here, there) = (26 + 2 * east, 1 + 2 * (spot % 26))
-      expect round[12 + south].pad_end(80).char_list()[here..here + 2]
-        == flat[1 + spot / 26].char_list()[there..there + 2]
-    }
-  }
-}
-
-// This plants whichever spore is in her hand, which on peach 1 is always the solution's.
-fn keys_of(actions: [Action]) -> Text {
-  var keys = ""
-  for action in actions {
-    keys.add(match action {
-      :walk(direction) => ["w", "s", "a", "d"][Int(direction)]
-      :wait => "."
-      :plant(_) => " "
-    })
-  }
-
-  keys
-}
-
-test "the round peach turns under the mite, and m lays it flat" {
-  var window = Window.new(1)
-  expect window.press("dddd").lines()[12].contains("######")
-    and window.app.game.mite == spot_at(17, 10)
-  expect window.press("d".repeat(9)).lines()[12].char_list()[26..28] == ['}', '{']
-  expect window.press("m").lines()[11].starts_with(" }\{")
-}
-
-test "a settled peach shows every well" {
-  var window = Window.new(1)
-  expect board_of(window.press(".".repeat(300))).sum(line => line.count("()")) == 7
 }
 
 test "u and Backspace undo, R restarts, and N deals the next peach" {
@@ -359,7 +236,6 @@ test "in a small window, q quits, and no other key but Ctrl-C does anything" {
 }
 
 type AnyButQuit = Keystroke where it != :quit
-
 type SmallSize = (u8, u8) where it.0 < 80 or it.1 < 24
 type Beats = Int where 0 <= it <= 3
 
@@ -402,22 +278,11 @@ test "q quits however small the window is" {
   expect window.session.has_quit()
 }
 
-// Returns the text that's beside the peach, a line for each row.
-fn sidebar_of(text: Str) -> List<Text> {
-  text.lines()[..board.rows].map(line => {
-    var rest = ""
-    for letter in line.pad_end(80).char_list()[board.columns..] { rest.push_char(letter) }
-    rest.trim()
-  })
-}
-
 test "the first screen says which mold each spore grows, with no need for color" {
   var window = Window.new()
   pair = each("*1 grows %%", "*2 grows &&", "*3 grows @@", "*4 grows XX")
   expect sidebar_of(window.press("")).any(line => line.contains(pair))
 }
-
-const fills_the_pouch = "aaaassdddddddssssdddwwwwwwwwww"
 
 test "the whole sidebar fits in 80 by 24 with a full pouch" {
   var window = Window.new()
@@ -444,30 +309,6 @@ test "the whole sidebar fits in 80 by 24 with a full pouch" {
     "R restart   N next peach",
     "m map   p list    q quit",
   ]
-}
-
-// Returns the two marks that start here, in the style of the first.
-fn cell_at(frame: tui.Frame, column: Int, row: Int) -> tui.Run {
-  letters = frame.runs()[row].flat_map(run => run.text.char_list().map(c => (c, run.style)))
-  tui.Run { text: "{letters[column].0}{letters[column + 1].0}", style: letters[column].1 }
-}
-
-fn cell_on_map(frame: tui.Frame, spot: Spot) -> tui.Run {
-  cell_at(frame, 1 + 2 * (spot % 26), 1 + spot / 26)
-}
-
-// How a mold's spore and its colony look.
-data Looks { spore: tui.Run, colony: tui.Run }
-
-// Reads them from the sidebar, as a player would.
-fn paired_in(frame: tui.Frame, mold: Mold) -> Looks? {
-  for row, line in frame.text().lines() {
-    (left, some(_)) = line.cut_text("*{Int(mold) + 1} grows ") else continue
-    column = left.char_count()
-    return Looks { spore: cell_at(frame, column, row), colony: cell_at(frame, column + 9, row) }
-  }
-
-  none
 }
 
 // That a spore grows its own mold is proved, so this only has to compare the sidebar with the map.
@@ -874,19 +715,6 @@ test "the whole sidebar still fits with a best and both notices" {
   expect sidebar.last() == "m map   p list    q quit"
 }
 
-fn holds_blue_at_turn_5(text: Str) -> Bool {
-  ["No. 77, turn 5", "Space plants the blue spore", "blue x1       2 wells"].all(
-    part => text.contains(part)
-  )
-}
-
-// The turn of the game that the bottom line offers to bring back.
-fn offer_on(text: Str) -> Int? {
-  line = (try text.lines().last()).trim()
-  turn = try line.strip_prefix("u brings back the game that you cleared at turn ")
-  turn.trim_suffix(".").to_int()
-}
-
 test "u brings back the game that R cleared, just once" {
   var window = Window.new()
   before = window.press("ssddd")
@@ -1192,8 +1020,6 @@ const to_the_violet_spore = "wwwwdwwwwwwddddwwwwwm"
 
 const all_reached = "The roads will reach every well! Enter lets the peach settle."
 const planting_would_miss = "Planting here would miss a well, and without it all are reached."
-
-fn bottom_line(text: Str) -> Text { text.lines()[board.rows].trim() }
 
 fn missed_wells_on(text: Str) -> Int { board_of(text).sum(line => line.count("()")) }
 
