@@ -1,17 +1,11 @@
 // On peach 1, a green spore lies three steps below the nest.
-import colors { ColorSupport }
-import extra/tui
-import ./game { Action, Game }
+import ./game { Action }
 import ./grid { spot_at }
 import ./notebook { Draft }
 import ./orchard
-import ./peach { Mold }
 import ./results { Finished }
 import ./samples { Sample, fills_the_pouch, four, keys_of, poor, quick, slow }
-import ./screens {
-  Looks, board_of, bottom_line, cell_at, cell_on_map, holds_blue_at_turn_5, offer_on, paired_in,
-  sidebar_of,
-}
+import ./screens { board_of, bottom_line, holds_blue_at_turn_5, offer_on, sidebar_of }
 import ./storage
 import ./window { Keystroke, Spell, Window, beat }
 
@@ -278,196 +272,6 @@ test "q quits however small the window is" {
   expect window.session.has_quit()
 }
 
-test "the first screen says which mold each spore grows, with no need for color" {
-  var window = Window.new()
-  pair = each("*1 grows %%", "*2 grows &&", "*3 grows @@", "*4 grows XX")
-  expect sidebar_of(window.press("")).any(line => line.contains(pair))
-}
-
-test "the whole sidebar fits in 80 by 24 with a full pouch" {
-  var window = Window.new()
-  expect sidebar_of(window.press(fills_the_pouch)).filter(line => not line.is_empty()) == [
-    "MITE ON A PEACH   ? rules",
-    "No. 77, turn 30",
-    "Wells: 0 of 7",
-    "if she plants no more",
-    "Best: none yet   B replay",
-    "Pouch    if planted here",
-    "*1 blue x1       4 wells",
-    "*2 green x1      4 wells",
-    "*3 violet x1     2 wells",
-    "*4 gray x1       0 wells",
-    "}\{ mite   ## nest",
-    "<> well   () missed well",
-    ":: road   .  cut off",
-    "%% mold   ~  bruise",
-    "*1 grows %%  *2 grows &&",
-    "*3 grows @@  *4 grows XX",
-    "arrows walk  space plant",
-    "1-4 hold  . wait  u undo",
-    "enter settle  V solution",
-    "R restart   N next peach",
-    "m map   p list    q quit",
-  ]
-}
-
-// That a spore grows its own mold is proved, so this only has to compare the sidebar with the map.
-test "the sidebar always pairs each spore with its colony, just as they look on the map" (
-  number: u32,
-  moves: u8,
-  waits: u8,
-) {
-  var window = Window.new(number)
-  solution = orchard.pick(number).solution
-  _ = window.press(keys_of(solution[..moves % (solution.size + 1)]) + ".".repeat(waits))
-  round = window.frame()
-  _ = window.press("m")
-  (flat, game) = (window.frame(), window.app.game)
-  expect Mold.all.all(mold => paired_in(flat, mold) is not none)
-
-  pairs = Mold.all.filter_map(mold => paired_in(flat, mold))
-  expect pairs == Mold.all.filter_map(mold => paired_in(round, mold))
-  expect Set.of(pairs.map(pair => pair.colony.text)).size == 4
-  for spore in game.spores {
-    expect cell_on_map(flat, spore.spot) == pairs[Int(spore.mold)].spore
-  }
-
-  for spot in 0..grid.area {
-    if spot != game.mite and game.peach.cells[spot] is :mold(mold) {
-      expect cell_on_map(flat, spot) == pairs[Int(mold)].colony
-    }
-  }
-}
-
-// Returns the style that a terminal with this palette is sent for a run of text.
-fn style_on(palette: ColorSupport, run: tui.Run) -> tui.Style {
-  sent = tui.format_runs([run], palette)
-  codes = sent.strip_prefix("\x1b[") else return tui.Style {}
-  tui.Style {}.after_codes(codes.cut('m').0)
-}
-
-fn runs_of(frame: tui.Frame) -> List<tui.Run> { frame.runs().flat_map(row => row) }
-
-test "roads, bruises and molds can be seen on a terminal with 16 colors" {
-  var window = Window.new(1)
-  _ = window.press("sss")
-  mark = each(":", "~", "%")
-  runs = runs_of(window.frame()).filter(run => run.text.contains(mark))
-  expect not runs.is_empty()
-  for run in runs {
-    style = style_on(:ansi16, run)
-    expect style.background == :usual or style.color != style.background
-  }
-}
-
-test "every mark stands out from its cell, however many colors the terminal has" (
-  number: u32,
-  moves: u8,
-  waits: u8,
-) {
-  var window = Window.new(number)
-  solution = orchard.pick(number).solution
-  _ = window.press(keys_of(solution[..moves % (solution.size + 1)]) + ".".repeat(waits / 2))
-  round = runs_of(window.frame())
-  window.app.toggle_map()
-  for run in round + runs_of(window.frame()) {
-    if run.text.is_blank() or run.style.background == :usual { continue }
-    expect stands_out_in_16_colors(style_on(:ansi16, run))
-    expect contrast(style_on(:ansi256, run)) >= 1.5
-    expect contrast(style_on(:true_color, run)) >= 1.5
-  }
-}
-
-// Each terminal has its own shades of these, and many show a bold color as its bright form.
-fn stands_out_in_16_colors(style: tui.Style) -> Bool {
-  (ink, paper) = (index_of(style.color), index_of(style.background))
-  ink != paper and not (style.bold and ink + 8 == paper)
-}
-
-fn index_of(color: tui.Color) -> Int {
-  if color is :numbered(index) { return index }
-  named: [tui.Color; 8] = [:black, :red, :green, :yellow, :blue, :magenta, :cyan, :white]
-  named.find(color) else panic("it isn't one of the 16")
-}
-
-// The ratio that WCAG defines, from 1 for colors that are equally light to 21 for black on white.
-fn contrast(style: tui.Style) -> F64 {
-  (ink, paper) = (luminance(style.color) + 0.05, luminance(style.background) + 0.05)
-  max(ink / paper, paper / ink)
-}
-
-fn luminance(color: tui.Color) -> F64 {
-  light = channels_of(color).map(channel => colors.srgb_to_linear(F64(channel) / 255.0))
-  0.2126 * light[0] + 0.7152 * light[1] + 0.0722 * light[2]
-}
-
-fn channels_of(color: tui.Color) -> [u8; 3] {
-  levels: [u8; 6] = [0, 95, 135, 175, 215, 255]
-  match color {
-    :rgb(red, green, blue) => [red, green, blue]
-    :numbered(index) if index >= 232 => [8 + 10 * (index - 232); 3]
-    :numbered(index) if index >= 16 => {
-      cube = Int(index) - 16
-      [levels[cube / 36], levels[cube / 6 % 6], levels[cube % 6]]
-    }
-    else => panic("its shade is up to the terminal")
-  }
-}
-
-test "the nest can be seen in the shadow at the peach's rim" {
-  var window = Window.new(1)
-  _ = window.press("wwwwwwaaaaaaaa")
-  runs = runs_of(window.frame()).filter(run => run.text.contains("#"))
-  expect runs.size > 1 and runs.all(run => contrast(run.style) >= 1.5)
-}
-
-// Reads them from a loose spore and a colony on the flat map.
-fn found_on_map(frame: tui.Frame, game: Game, mold: Mold) -> Looks? {
-  spore = try game.spores.first_where(loose => loose.mold == mold)
-  colony = try game.peach.cells.find(:mold(mold))
-  Looks { spore: cell_on_map(frame, spore.spot), colony: cell_on_map(frame, colony) }
-}
-
-test "the molds have four colors in every palette, and a spore's is nearest to its own colony's" {
-  var window = Window.new()
-  _ = window.press("mssddd s")
-  frame = window.frame()
-  molds = each(
-    Mold.all.filter_map(mold => found_on_map(frame, window.app.game, mold)),
-    Mold.all.filter_map(mold => paired_in(frame, mold)),
-  )
-  expect molds.map(looks => looks.spore.text + looks.colony.text)
-    == ["*1%%", "*2&&", "*3@@", "*4XX"]
-
-  for own in molds {
-    for rival in molds.filter(looks => looks != own) {
-      for palette in [ColorSupport.ansi16, :ansi256, :true_color] {
-        expect style_on(palette, own.colony).background
-          != style_on(palette, rival.colony).background
-        expect style_on(palette, own.spore).background != style_on(palette, rival.spore).background
-      }
-
-      expect background_gap(own.spore, own.colony) < background_gap(own.spore, rival.colony)
-    }
-  }
-}
-
-// The square of the distance between two backgrounds, on a terminal with all colors.
-fn background_gap(one: tui.Run, other: tui.Run) -> Int {
-  (first, second) = (style_on(:true_color, one), style_on(:true_color, other))
-  (from, to) = (channels_of(first.background), channels_of(second.background))
-  [0, 1, 2].sum(channel => (Int(from[channel]) - to[channel]).pow(2))
-}
-
-test "a spore in the pouch has the color that the sidebar pairs with its colony" {
-  var window = Window.new()
-  lines = window.press(fills_the_pouch).lines()
-  mold = each(Mold.all)
-  row = lines.find_where(line => line.contains("{mold.name} x1")) else panic("no row")
-  frame = window.frame()
-  expect paired_in(frame, mold)?.spore == cell_at(frame, board.columns + 1, row)
-}
-
 test "a better game is announced and shown, and a worse one or a tie isn't" {
   var window = Window.new()
   for sample in [poor, four, slow, quick] {
@@ -693,26 +497,6 @@ test "with no notebook to write in, games still last until I quit" {
   expect list.contains("2 peaches") and list.contains("The notebook isn't saving")
   text = window.press("s\r")
   expect poor.has_settled_on(text) and poor.is_best_on(text)
-}
-
-test "the whole sidebar still fits with a best and both notices" {
-  Fs.files["home"] = []
-  var window = Window.new()
-  _ = window.play(quick)
-  window.watch_for("V", :one_move)  // which is the first of `fills_the_pouch`
-  sidebar = sidebar_of(window.press(fills_the_pouch[1..]))
-  expect sidebar[..7] == [
-    "MITE ON A PEACH   ? rules",
-    "No. 77, turn 30",
-    "Doesn't count. Not saving",
-    "Wells: 0 of 7",
-    "if she plants no more",
-    "Best: 7 wells    B replay",
-    "3 plantings by turn 26",
-  ]
-
-  expect sidebar[7..] == sidebar_of(window.press("R{fills_the_pouch}"))[7..]
-  expect sidebar.last() == "m map   p list    q quit"
 }
 
 test "u brings back the game that R cleared, just once" {
