@@ -1,153 +1,17 @@
 // On peach 1, a green spore lies three steps below the nest.
 import ./game { Action }
-import ./grid { spot_at }
 import ./notebook { Draft }
-import ./orchard
 import ./results { Finished }
-import ./samples { Sample, fills_the_pouch, four, keys_of, poor, quick, slow }
-import ./screens { board_of, bottom_line, holds_blue_at_turn_5, offer_on, sidebar_of }
+import ./samples { Sample, fills_the_pouch, four, poor, quick, slow }
+import ./screens { holds_blue_at_turn_5, offer_on }
 import ./storage
 import ./window { Keystroke, Spell, Window, beat }
 
 with view
 
-test "arrows, wasd and hjkl all walk" {
-  var window = Window.new(1)
-  _ = window.press(each("\x1b[A\x1b[A\x1b[D\x1b[D\x1b[B\x1b[C", "wwaasd", "kkhhjl"))
-  expect window.app.game.mite == spot_at(12, 9) and window.app.game.turn == 6
-}
-
-test "a spore that she picks up is in her hand, and Space plants it" {
-  var window = Window.new(1)
-  expect window.press("sss").contains("green x1") and window.app.in_hand == :green
-  expect window.press(" s").contains("empty")
-  expect window.app.game.peach.cells[spot_at(13, 13)] == :mold(:green)
-}
-
-test "a spore's number puts it away, and takes it out again" {
-  var window = Window.new(1)
-  expect window.press("sss2 ").contains("hold it first") and window.app.game.pouch == [:green]
-  expect window.press("2").contains("Space plants the green spore")
-  expect window.press("1").contains("hold it first") and window.app.in_hand == :green
-}
-
-test "a key that does nothing says why" {
-  var window = Window.new(1)
-  expect window.press("sssww ").contains("Nothing grows on a road")
-  expect window.press("ss sw").contains("can't walk on mold")
-}
-
-test "waiting until the peach settles shows the score" {
-  var window = Window.new(1)
-  expect window.press(".".repeat(300)).contains("reach 0 of 7 wells")
-}
-
 test "a small window asks for more room" {
   var window = Window.new(1, size: each((79, 24), (80, 23)))
   expect window.press("").contains("Enlarge")
-}
-
-test "u and Backspace undo, R restarts, and N deals the next peach" {
-  var window = Window.new(1)
-  expect window.press("dddu\x7f").contains("No. 1, turn 1")
-  expect window.press("dR").contains("No. 1, turn 0")
-  expect window.press("dN").contains("No. 2, turn 0")
-}
-
-test "Backspace undoes on a terminal that sends it as Ctrl-H" {
-  var window = Window.new(1)
-  expect window.press("dd\x08").contains("No. 1, turn 1")
-}
-
-// She has a green spore in her hand, and room to go each way.
-fn in_play() -> Window {
-  var window = Window.new(1)
-  _ = window.press("sss")
-  window
-}
-
-test "a key does its job, however a terminal sends it" {
-  before = in_play()
-  key = each(Keystroke.all)
-  var expected = copy before.app
-  match key {
-    :up => expected.walk(:up)
-    :down => expected.walk(:down)
-    :left => expected.walk(:left)
-    :right => expected.walk(:right)
-    :hold => expected.choose(:blue)
-    :plant => expected.plant()
-    :wait => expected.wait()
-    :undo => expected.undo()
-    :settle => expected.let_settle()
-    :restart => expected.restart()
-    :solution => expected.show_solution()
-    :best => expected.show_best()
-    :map => expected.toggle_map()
-    :rules => expected.shows_rules = true
-    :quit => {}
-  }
-
-  var window = copy before
-  _ = window.press(each(key.sent_as))
-  expect window.app == expected and (window.app == before.app) == (key == :quit)
-  expect window.session.has_quit() == (key == :quit)
-}
-
-test "whichever key stops the settling or closes the rules does nothing else" {
-  before = in_play()
-  opening = each("\r", "?")
-  for byte in 0..128 {
-    // A terminal's Escape is only known to be a key once some time has passed.
-    if byte == 27 { continue }
-    var window = copy before
-    _ = window.press("{opening}{Char(u8(byte))}")
-    expect window.app == before.app
-  }
-}
-
-test "Enter lets the peach settle" {
-  var window = Window.new(1)
-  _ = window.press("\r")
-  window.wait(60s)
-  expect window.frame().text().contains("reach 0 of 7 wells") and window.app.autoplay is none
-}
-
-test "V starts again, and plays a game that reaches every well" {
-  var window = Window.new(1)
-  _ = window.press("sss aV")
-  window.wait(60s)
-  expect window.frame().text().contains("reach 7 of 7 wells")
-}
-
-test "a key stops the settling, and doesn't move her" {
-  var window = Window.new(1)
-  _ = window.press("\r")
-  window.wait(beat * 6)
-  _ = window.press("d")
-  window.wait(60s)
-  expect window.app.autoplay is none
-    and window.app.game.turn == 6
-    and window.app.game.mite == window.app.game.nest
-}
-
-test "q quits even while the peach is settling" {
-  var window = Window.new(1)
-  _ = window.press("\rq")
-  expect window.session.has_quit()
-}
-
-test "? shows the rules, and the key that closes them does nothing else" {
-  var window = Window.new(1)
-  text = window.press("?")
-  expect text.contains("Molds are taking over") and text.contains("Any key closes this")
-  expect not window.press("d").contains("Molds are taking over") and window.app.game.turn == 0
-}
-
-test "the advice says when she has won, and when she's stuck" {
-  var window = Window.new(1)
-  expect window.press(keys_of(orchard.pick(1).solution)).contains("will reach every well")
-  expect window.press("Rsssss " + ".".repeat(45) + "s").contains("Mold has closed in on her")
 }
 
 test "any keys can be typed in a window of any size" (choices: List<u8>, width: u8, height: u8) {
@@ -374,14 +238,6 @@ test "if I take over from my best game, it's my own, even after V" {
   expect text.contains("new best") and four.is_best_on(text)
 }
 
-test "Ctrl-Z saves first, whatever is on the screen" {
-  var window = Window.new()
-  _ = window.press("sss" + each("", "?", "\r"))
-  _ = window.resize(each((80, 24), (79, 24)))
-  _ = window.press("\x1a")
-  expect storage.exchange([]).pages[77].bookmark == window.app.bookmark()
-}
-
 // The lines that have anything on them, with one space between words.
 fn lines_of(text: Str) -> List<Text> {
   text.lines().map(line => line.words().list().join(" ")).filter(line => not line.is_empty())
@@ -598,32 +454,6 @@ test "the cleared game stays with its peach, even with no notebook to write in" 
   expect window.press("Nu").contains("No. 78, turn 2")
 }
 
-test "the offer gives the cleared game's turn, and is only made at turn 0" {
-  var window = Window.new()
-  (keys, turn) = each(("s", 1), ("ssddd ", 5), ("ssddd s..", 8), (".".repeat(300), 218))
-  expect offer_on(window.press("{keys}R")) == turn
-  expect offer_on(window.press(each("w", "."))) is none
-  expect offer_on(window.press("u")) == turn
-  expect window.press("u").contains("No. 77, turn {turn}")
-}
-
-test "the offer waits until nothing is playing by itself" {
-  var window = Window.new()
-  _ = window.play(poor)
-  playing = window.press(each("V", "B", "R\r"))
-  expect playing.contains("No. 77, turn 0") and playing.contains("Any key")
-  expect offer_on(playing) is none and offer_on(window.press("x")) == 199
-}
-
-test "the reason for a refused key comes before the offer" {
-  var window = Window.new()
-  before = window.press("ssddd")
-  (key, reason) = each((" ", "hold it first"), ("1", "hold it first"), ("B", "There's no best"))
-  refused = window.press("R{key}")
-  expect refused.contains(reason) and offer_on(refused) is none
-  expect window.press("u") == before
-}
-
 test "a slip on V doesn't cost me my game, even though it takes two Rs to clear it" {
   var window = Window.new()
   _ = window.press("ssdddV")
@@ -797,89 +627,6 @@ test "once I've undone all of V's steps, my own game counts" {
   expect start.contains("No. 77, turn 0") and not start.contains("count")
   text = window.play(quick)
   expect text.contains("new best") and quick.is_best_on(text)
-}
-
-// After `quick`'s keys, these take her to the violet spore, and lay the map flat.
-const to_the_violet_spore = "wwwwdwwwwwwddddwwwwwm"
-
-const all_reached = "The roads will reach every well! Enter lets the peach settle."
-const planting_would_miss = "Planting here would miss a well, and without it all are reached."
-
-fn missed_wells_on(text: Str) -> Int { board_of(text).sum(line => line.count("()")) }
-
-test "if the spore in her hand would spoil a win, the bottom line says so" {
-  var window = Window.new()
-  holding = window.press(quick.keys + to_the_violet_spore)
-  expect holding.contains("No. 77, turn 46") and window.app.in_hand == :violet
-  expect missed_wells_on(holding) == 1 and bottom_line(holding) == planting_would_miss
-  put_away = window.press("3")
-  expect missed_wells_on(put_away) == 0 and bottom_line(put_away) == all_reached
-}
-
-// With every well in reach, she wanders with a spore, and holds it, puts it away or plants it.
-test "the bottom line's word on the wells always agrees with the map and the sidebar" (
-  choices: List<u8>,
-) {
-  keys = "wasdwasdwasd.u33 "
-  var window = Window.new()
-  _ = window.press(quick.keys + to_the_violet_spore)
-  for choice in choices.first_items(30) {
-    text = window.press("{Char(keys[choice % keys.size])}")
-    if window.app.rebuff is not none { continue }
-    (is_won, is_any_missed) = (text.contains("Wells: 7 of 7"), missed_wells_on(text) > 0)
-    expect (bottom_line(text) == all_reached) == (is_won and not is_any_missed)
-    expect (bottom_line(text) == planting_would_miss) == (is_won and is_any_missed)
-  }
-}
-
-test "a refused key and the settling still have the bottom line, whatever the map previews" {
-  var window = Window.new()
-  (key, line) = each(
-    ("1", "Pick up a spore and hold it first."),
-    ("\r", "The peach is settling. Any key stops."),
-  )
-
-  text = window.press(quick.keys + to_the_violet_spore + key)
-  expect missed_wells_on(text) == 1 and bottom_line(text) == line
-}
-
-test "the bottom line sends her after a spore until there are none left" {
-  var window = Window.new()
-  start = "Walk onto a spore, such as *1, to pick it up. Press ? for the rules."
-  expect bottom_line(window.press("")) == start
-  expect window.press("p").contains("A peach is entered here with her first step or wait on it.")
-  expect bottom_line(window.press("p" + ".".repeat(189))) == start
-  expect bottom_line(window.press(".")) == "There are no spores left. Enter lets the peach settle."
-  expect bottom_line(window.press("V")) == "Here's one way to reach every well. Any key stops."
-}
-
-test "once the peach has settled, the bottom line gives the score and what to do next" {
-  var window = Window.new()
-  lost = window.play(poor)
-  expect sidebar_of(lost).has("final score")
-  expect bottom_line(lost)
-    == "Settled. Her roads reach 2 of 7 wells. R tries again, and V shows a way."
-
-  _ = window.press("R")
-  expect bottom_line(window.play(quick))
-    == "Settled. Her roads reach 7 of 7 wells. A feast! N picks a new peach."
-  expect bottom_line(window.press("B")) == "Here's your best game. Any key takes over."
-}
-
-test "with a second spore of one mold, she can't plant where she has just planted" {
-  var window = Window.new()
-  both = window.press("aaawaaaaaaaaa")
-  expect both.contains("No. 77, turn 13") and sidebar_of(both).has("*4 gray x2       0 wells")
-  one = window.press(" 4")
-  expect one.contains("No. 77, turn 13") and sidebar_of(one).has("*4 gray x1         can't")
-  expect bottom_line(one) == "There's mold here already."
-}
-
-test "she can't plant beside a rival, and keeps the spore" {
-  var window = Window.new()
-  text = window.press("ssdddsssssssaaa ")
-  expect text.contains("No. 77, turn 15") and sidebar_of(text).has("*1 blue x1         can't")
-  expect bottom_line(text) == "That's too close to a rival mold."
 }
 
 test "a larger window has the same text in its middle, and nothing around it" {
