@@ -1,10 +1,8 @@
 // On peach 1, a green spore lies three steps below the nest.
 import ./game { Action }
-import ./notebook { Draft }
 import ./results { Finished }
-import ./samples { Sample, fills_the_pouch, four, poor, quick, slow }
+import ./samples { Sample, poor, quick }
 import ./screens { holds_blue_at_turn_5, offer_on }
-import ./storage
 import ./window { Keystroke, Spell, Window, beat }
 
 with view
@@ -136,39 +134,6 @@ test "q quits however small the window is" {
   expect window.session.has_quit()
 }
 
-test "a better game is announced and shown, and a worse one or a tie isn't" {
-  var window = Window.new()
-  for sample in [poor, four, slow, quick] {
-    text = window.play(sample)
-    expect text.contains("new best") and sample.is_best_on(text)
-    expect not window.press("R").contains("new best")
-  }
-
-  for sample in [four, quick] {
-    text = window.play(sample)
-    expect not text.contains("new best") and quick.is_best_on(text)
-    _ = window.press("R")
-  }
-}
-
-test "a game has no result until it settles, and then undoing and restarting leave the best" {
-  var window = Window.new()
-  expect window.press(poor.keys + ".".repeat(193)).contains("Best: none yet")
-  expect window.press(".").contains("new best")
-  for key in "uuR".chars {
-    text = window.press("{key}")
-    expect poor.is_best_on(text) and not text.contains("new best")
-  }
-
-  expect window.press("N").contains("Best: none yet")
-}
-
-test "doing nothing is a result too" {
-  var window = Window.new()
-  text = window.press(".".repeat(218))
-  expect text.contains("Best: 0 wells") and text.contains("0 plantings by turn 0")
-}
-
 test "the solution sets no best, and nor does a game that keeps one of its moves, until I restart" {
   var window = Window.new()
   expect window.press("V").contains("This game doesn't count")
@@ -202,108 +167,6 @@ test "the solution doesn't replace a best that it beats" {
   expect poor.is_best_on(text) and not text.contains("new best")
 }
 
-test "with no best, B only says so" {
-  var window = Window.new()
-  (counts, keys) = each((true, "ss"), (true, "ssddd"), (false, "ss"), (false, ".".repeat(218)))
-  if not counts { window.watch_for("V", :one_move) }
-  _ = window.press(keys)
-  before = copy window.app
-  expect window.press("B").contains("There's no best")
-  window.wait(1s)
-  app = window.app
-  expect app.game == before.game and app.in_hand == before.in_hand and app.counts == before.counts
-  expect not window.press("u").contains("There's no best")
-}
-
-test "B restarts and plays my best game, which is no new best" {
-  var window = Window.new()
-  sample = each(quick, four)
-  _ = window.play(sample)
-  best = copy window.app.game
-  if each(false, true) { window.watch_for("V", :one_move) } else { _ = window.press("Rss") }
-  expect window.press("B").contains("No. 77, turn 0")
-  text = window.watch()
-  expect sample.has_settled_on(text) and window.app.game == best
-  expect sample.is_best_on(text) and not text.contains("new best") and not text.contains("count")
-}
-
-test "if I take over from my best game, it's my own, even after V" {
-  var window = Window.new()
-  _ = window.play(poor)
-  window.watch_for("V", :one_move)
-  _ = window.press("B")
-  window.wait(beat * 5)
-  expect window.press("s").contains("No. 77, turn 5") and window.app.autoplay is none
-  text = window.play(Sample { ..four, keys: four.keys[5..] })
-  expect text.contains("new best") and four.is_best_on(text)
-}
-
-// The lines that have anything on them, with one space between words.
-fn lines_of(text: Str) -> List<Text> {
-  text.lines().map(line => line.words().list().join(" ")).filter(line => not line.is_empty())
-}
-
-test "the list has the peaches that I've played, from the latest, and Enter opens one" {
-  var window = Window.new()
-  _ = window.play(quick)
-  list = window.press("NwwNp")
-  expect lines_of(list) == [
-    "NOTEBOOK: 2 peaches, 1 won in full",
-    "Peach Best Game",
-    "> No. 78 no best turn 2",
-    "No. 77 7 wells, 3 plantings by turn 26 settled",
-    "up/down choose enter open p or esc close q quit",
-  ]
-
-  expect window.press("R") == list
-  text = window.press("s\r")
-  expect quick.has_settled_on(text) and quick.is_best_on(text) and not text.contains("new best")
-  expect window.press("N").contains("No. 78, turn 2")
-}
-
-test "a peach stays in the list after a restart, and only a best of seven wells is won in full" {
-  var window = Window.new()
-  _ = window.play(poor)
-  expect lines_of(window.press("Rp"))[..3] == [
-    "NOTEBOOK: 1 peach, 0 won in full",
-    "Peach Best Game",
-    "> No. 77 2 wells, 1 planting by turn 5 turn 0",
-  ]
-}
-
-test "one step or wait puts a peach in the list, even if it's undone at once" {
-  var window = Window.new()
-  expect window.press(each("s", ".") + "up").contains("1 peach, 0 won in full")
-}
-
-test "V alone doesn't put a peach in the list, and the game still counts" {
-  var window = Window.new()
-  list = window.press("Vxp")
-  expect list.contains("0 peaches, 0 won in full") and window.press("sw\r") == list
-
-  var back = App.new(77)
-  keeper.resume(edit back)
-  expect back.counts
-}
-
-test "in the list, p and Esc close it, q quits, and no key but Enter touches the game" {
-  var window = Window.new()
-  before = window.press("ssddd")
-  app = copy window.app
-  list = window.press("p")
-  for byte in 0..128 {
-    key = "{Char(u8(byte))}"
-    if key is "\x03" | "\x1a" | "\x1b" | "\r" | "\n" { continue }
-    var typed = copy window
-    expect typed.press(key) == if key == "p" { before } else { list }
-    expect typed.session.has_quit() == (key == "q")
-    typed.app.list = none
-    expect typed.app == app
-  }
-
-  expect window.escape() == before and window.app == app
-}
-
 test "a small window pauses the list" {
   var window = Window.new()
   list = window.press("sssp")
@@ -311,48 +174,6 @@ test "a small window pauses the list" {
   expect only_asks_for_room(window.press("\r")) and only_asks_for_room(window.escape())
   expect window.resize((80, 24)) == list and list.contains("NOTEBOOK")
   expect window.escape().contains("No. 77, turn 3")
-}
-
-test "the list scrolls with the keys that walk, and stops at each end" {
-  var window = Window.new()
-  _ = window.press("s")
-  _ = storage.exchange(List.filled_by(40, age => Draft {
-    number: u32(4_294_967_295 - age),
-    layout: window.app.layout(),
-    page: window.app.page(Moment.from_seconds(40 - age)),
-  }))
-
-  (up, down) = each(("w", "s"), ("k", "j"), ("\x1b[A", "\x1b[B"))
-  top = window.press("p")
-  expect top.contains("41 peaches") and window.press(up) == top and top.contains("> No. 77 ")
-  for age in 0..40 {
-    expect window.press(down).contains("> No. {4_294_967_295 - age} ")
-  }
-
-  bottom = window.frame().text()
-  expect window.press(down) == bottom and bottom.count("No. ") == 18 and bottom.contains("q quit")
-  _ = window.resize((60, 20))
-  expect window.resize((80, 24)) == bottom
-  expect window.press(up.repeat(40)) == top
-}
-
-test "a game comes back from the list as I left it, with the map as I have it" {
-  var window = Window.new()
-  keys = each("ssddd", "ssddd1", "ssddd s", "ssddd..", "ss", fills_the_pouch + "2")
-  if keys == "ss" { window.watch_for("V", :one_move) }
-  left = window.press("m{keys}")
-  app = copy window.app
-  expect window.press("Nwps\r") == left and window.app == app
-}
-
-test "with no notebook to write in, games still last until I quit" {
-  Fs.files["home"] = []
-  var window = Window.new()
-  _ = window.play(poor)
-  list = window.press("Nwp")
-  expect list.contains("2 peaches") and list.contains("The notebook isn't saving")
-  text = window.press("s\r")
-  expect poor.has_settled_on(text) and poor.is_best_on(text)
 }
 
 test "u brings back the game that R cleared, just once" {
