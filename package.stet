@@ -5,3 +5,7 @@ limits src/main.stet
   may run nothing
   may edit $XDG_STATE_HOME/mite, $HOME/.local/state/mite
   only src/storage, test/run may use files
+
+  // A peach that's dealt has to take up its kept game, or the next save would replace that.
+  only src/keeper may use src/app.App.deal
+  only src/keeper, test/run may use src/app.App.new

@@ -75,19 +75,12 @@ pub type App {
 
   // The cleared game is one of this peach's. Only a restart replaces it, and only undo uses it up.
   claim if @cleared is some(cleared) { could_be_cleared(@puzzle.layout, cleared) }
-  claim every method except [
-    restart,
-    show_solution,
-    show_best,
-    undo,
-    bring_back,
-    next_peach,
-    deal,
-    resume,
-  ] { @cleared == old @cleared }
+  claim every method except [restart, show_solution, show_best, undo, bring_back, deal, resume] {
+    @cleared == old @cleared
+  }
 
   // Only watching a game never costs her the one that's remembered.
-  claim every method except [undo, bring_back, next_peach, deal, resume] {
+  claim every method except [undo, bring_back, deal, resume] {
     if old @is_watched and old @cleared is not none { @cleared == old @cleared }
   }
 
@@ -98,10 +91,10 @@ pub type App {
 
   // A best is the true result of a game on this peach, and it never gets worse.
   claim if @best is some(best) { is_true(@puzzle.layout, best) }
-  claim every method except [next_peach, deal] { is_kept_or_beaten(old @best, @best) }
+  claim every method except [deal] { is_kept_or_beaten(old @best, @best) }
 
   // Unless it comes from the notebook, a new best is the game that she's playing, and that counts.
-  claim every method except [next_peach, deal, resume, learn_best] {
+  claim every method except [deal, resume, learn_best] {
     @best == old @best or (old @counts and @best is some(best) and best.moves == @history)
   }
 
@@ -321,12 +314,13 @@ pub fn App.restart(edit self) {
   @stop_autoplay()
 }
 
-pub fn App.next_peach(edit self) {
-  claim @number == (Int(old @number) + 1) % (1 << 32) and @history.is_empty() and @cleared is none
+pub fn App.next_number(self) -> u32 {
+  claim result == (Int(@number) + 1) % (1 << 32)
 
-  @deal(@number +% 1)
+  @number +% 1
 }
 
+// Starts afresh on another peach. Only `keeper` calls this, and follows it with the kept game.
 pub fn App.deal(edit self, number: u32) {
   claim @number == number and @history.is_empty() and @cleared is none
 

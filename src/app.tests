@@ -45,7 +45,7 @@ test "with nothing cleared, undo at turn 0 does nothing" {
 test "the next peach has the next number, and the last is followed by the first" {
   (number, next) = each((1, 2), (4_294_967_295, 0))
   var app = App.new(u32(number))
-  app.next_peach()
+  app.deal(app.next_number())
   expect app == App.new(u32(next))
 }
 

@@ -170,11 +170,24 @@ pub fn catch_up(edit app: App) {
   if Known.page(app.number)?.best is some(best) { app.learn_best(best) }
 }
 
-// Brings back the game on a peach that has just been dealt.
-pub fn resume(edit app: App) {
+// Deals the window's first peach, with the game that the notebook has kept for it.
+pub fn start_on(number: u32) -> App {
+  var app = App.new(number)
+  resume(edit app)
+  app
+}
+
+// Goes to another peach, and takes up the game that the notebook has kept for it.
+pub fn go_to(edit app: App, number: u32) {
+  app.deal(number)
+  resume(edit app)
+}
+
+fn resume(edit app: App) {
   sync()
 
-  // allow(slow-guard): It replays two games, once for each peach that's opened.
+  // allow(slow-guard): It replays the page's game, its cleared game and its best, but only when a
+  // peach is opened.
   if Known.open(app.number, app.layout()) is some(page) { app.resume(page) }
 }
 

@@ -31,10 +31,7 @@ pub fn handle_game(edit app: App) {
 // The keys that leave this game, for the list or the next peach.
 pub fn handle_leaving(edit app: App) {
   if ui.is_pressed(:char('p')) { app.list = keeper.contents() }
-  if ui.is_pressed(:char('N')) {
-    app.next_peach()
-    keeper.resume(edit app)
-  }
+  if ui.is_pressed(:char('N')) { keeper.go_to(edit app, app.next_number()) }
 }
 
 pub fn handle_list(edit app: App) {
@@ -42,8 +39,7 @@ pub fn handle_list(edit app: App) {
   if is_walk_pressed(:up) { list.go_up() }
   if is_walk_pressed(:down) { list.go_down() }
   if ui.is_pressed(:enter) and list.choice()?.number is some(number) {
-    app.deal(number)
-    keeper.resume(edit app)
+    keeper.go_to(edit app, number)
   }
 
   if ui.is_pressed(:char('p')) or ui.is_pressed(:escape) { app.list = none }

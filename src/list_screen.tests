@@ -1,6 +1,4 @@
 // The list of the notebook's peaches, and opening a game from it.
-import ./app { App }
-import ./keeper
 import ./notebook { Draft }
 import ./samples { fills_the_pouch, poor, quick }
 import ./storage
@@ -51,10 +49,7 @@ test "V alone doesn't put a peach in the list, and the game still counts" {
   var window = Window.new()
   list = window.press("Vxp")
   expect list.contains("0 peaches, 0 won in full") and window.press("sw\r") == list
-
-  var back = App.new(77)
-  keeper.resume(edit back)
-  expect back.counts
+  expect Window.reopened().app.counts
 }
 
 test "in the list, p and Esc close it, q quits, and no key but Enter touches the game" {

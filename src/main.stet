@@ -51,8 +51,7 @@ pub fn main() -> u8 {
 }
 
 fn play(number: u32?) -> u8 {
-  var app = App.new(number else keeper.unfinished() else u32(Random.below(random_numbers)))
-  keeper.resume(edit app)
+  var app = keeper.start_on(number else keeper.unfinished() else u32(Random.below(random_numbers)))
   ending = run_on_screen(edit app) catch e {
     return io.report(1, "mite: can't use the terminal: {e}")
   }

@@ -36,9 +36,7 @@ pub fn Window.new(number: u32 = 77, size: (Int, Int) = (80, 24)) -> Window {
 
 // Opens peach 77 in a new window, as the notebook has it.
 pub fn Window.reopened() -> Window {
-  var window = Window.new()
-  keeper.resume(edit window.app)
-  window
+  Window { app: keeper.start_on(77), session: ui.Session.new((80, 24)) }
 }
 
 pub fn Window.frame(edit self) -> tui.Frame {
