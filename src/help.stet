@@ -1,5 +1,5 @@
 // The words that teach the game: its rules, the line of advice below the peach, and the notices.
-import ./app { App }
+import ./app { App, Autoplay }
 import ./game { Game, Refusal }
 import ./grid { Direction }
 import ./results { Result, turns_in }
@@ -14,33 +14,60 @@ pub const rules = """
   Once nothing can grow, you score each well that can be reached from the nest. There's always a way to reach them all.
   """
 
+// The bottom line. Several things may be worth saying at once, and the first here wins: what has
+// just happened or is happening, then the cleared game, then how this game stands, and last what
+// she could do next.
 pub fn advice(app: App) -> Text {
-  game = app.game
+  news(app) else offer(app) else prospects(app) else next_step(app)
+}
+
+fn news(app: App) -> Text? {
+  // B works on a settled peach too, so the score wouldn't explain why it did nothing.
   if app.rebuff == :no_best {
     return "There's no best on this peach yet. Let a game of your own settle."
   }
 
-  if game.is_over() { return verdict(game) }
-  if app.autoplay == :solving { return "Here's one way to reach every well. Any key stops." }
-  if app.autoplay is some(:replaying(_)) { return "Here's your best game. Any key takes over." }
-  if app.autoplay is some(:finishing | :settling) { return "The peach is settling. Any key stops." }
-  if app.rebuff is some(:refused(reason)) and not is_stuck(game) { return explanation(reason) }
-  if game.turn == 0 and app.cleared is some(cleared) {
-    return "u brings back the game that you cleared at turn {turns_in(cleared.moves)}."
-  }
+  // The score does explain any other key that's refused on a settled peach.
+  if app.game.is_over() { return verdict(app.game) }
 
-  if app.outlook.as_planted.score == game.wells.size {
-    if app.forecast().score < game.wells.size {
+  // A key that was refused before the playing began is old news.
+  if app.autoplay is some(autoplay) { return commentary(autoplay) }
+
+  // When every way is blocked, `prospects` has more to tell her than that this one is.
+  if app.rebuff is some(:refused(reason)) and not is_stuck(app.game) { return explanation(reason) }
+  none
+}
+
+// Nothing else on the screen shows that there's a game to bring back, so this outranks any hint.
+fn offer(app: App) -> Text? {
+  if app.game.turn > 0 { return none }
+  cleared = try app.cleared
+  "u brings back the game that you cleared at turn {turns_in(cleared.moves)}."
+}
+
+// Returns none while there's still something for her to do.
+fn prospects(app: App) -> Text? {
+  // A win comes first, since being stuck doesn't matter once the roads will reach every well.
+  all_wells = app.game.wells.size
+  if app.outlook.as_planted.score == all_wells {
+    // The map previews the spore in her hand, and the line mustn't contradict it.
+    if app.forecast().score < all_wells {
       return "Planting here would miss a well, and without it all are reached."
     }
 
     return "The roads will reach every well! Enter lets the peach settle."
   }
 
-  if is_stuck(game) {
+  if is_stuck(app.game) {
     return "Mold has closed in on her. Enter lets the peach settle, and u undoes."
   }
 
+  none
+}
+
+// This works back from planting a spore, to holding one, to finding one.
+fn next_step(app: App) -> Text {
+  game = app.game
   if app.in_hand is some(mold) {
     if game.refusal(:plant(mold)) is some(reason) { return explanation(reason) }
     return "Space plants the {mold.name} spore. The dots are the roads that it would leave."
@@ -90,6 +117,12 @@ fn verdict(game: Game) -> Text {
   }
 
   "Settled. Her roads reach {score} of {game.wells.size} wells. {next}"
+}
+
+table commentary(autoplay: Autoplay) -> Str {
+  :solving                => "Here's one way to reach every well. Any key stops."
+  :replaying(_)           => "Here's your best game. Any key takes over."
+  :finishing or :settling => "The peach is settling. Any key stops."
 }
 
 table explanation(reason: Refusal) -> Str {
