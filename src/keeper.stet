@@ -9,8 +9,8 @@ import ./game { Layout }
 import ./notebook { Draft, Notebook, Page }
 import ./storage { Trouble }
 
-// How often drafts are saved, and other windows' changes are read. Being killed may lose a second
-// of play at most, which has to cover the time that saving takes too.
+// How often drafts are saved, and other windows' changes are read. Being killed should lose less
+// than a second of play, and this leaves the rest of that second for the disk.
 pub const period = 250ms
 
 // What this window knows of the notebook.
@@ -66,11 +66,21 @@ fn Knowledge.page(self, number: u32) -> Page? {
   page
 }
 
-// A page can only be checked once its peach has been dealt.
+// A page can only be judged once its peach has been dealt.
 fn Knowledge.open(edit self, number: u32, layout: Layout) -> Page? {
   @opened[number] = layout
-  if @stored.pages.get(number) is some(page) and not page.is_sound(layout) { @refused.add(number) }
+  @judge(number, copy @stored.pages.get(number))
   @page(number)
+}
+
+// Refuses an opened peach if this page of the file's breaks the rules, and otherwise forgives it.
+// Playing a page through is slow, so that's skipped if it's one that's `trusted` already.
+fn Knowledge.judge(edit self, number: u32, page: read Page?, trusted: Page? = none) {
+  if page is some(kept) and kept != trusted and not kept.is_sound(@opened[number]) {
+    @refused.add(number)
+  } else {
+    _ = @refused.swap_remove(number)
+  }
 }
 
 fn Knowledge.rows(self) -> List<Row> {
@@ -103,25 +113,34 @@ fn Knowledge.update(edit self, saved: [Draft], take stored: Notebook) -> Bool {
   must_put_back
 }
 
-// Looks at what has become of an opened peach's page. If the file has lost any of it, all that's
-// known of the peach is made a draft, with the time that it had, and this returns true.
+// Looks at what has become of an opened peach's page. Returns true if it has to be put back.
 fn Knowledge.review(edit self, number: u32, stored: Notebook) -> Bool {
   before: read Page? = @stored.pages.get(number)
   now: read Page? = stored.pages.get(number)
   if now == before { return false }
+  is_lost = has_lost(before, now)
 
-  (known, layout) = (@page(number), @opened[number])
-  was_refused = @refused.swap_remove(number)
-  if now is some(page) {
-    if page != known and not page.is_sound(layout) {
-      @refused.add(number)
-    } else if not was_refused and not (before is some(earlier) and page.lacks(earlier)) {
-      return false
-    }
+  // Judging can change both of these, so they come first.
+  (known, was_refused) = (@page(number), @refused.has(number))
+  @judge(number, now, trusted: known)
+  page = known else return false
+
+  // While a peach is refused, a draft is all that holds its game. That's saved once it's forgiven.
+  must_put_back = is_lost or @refused.has(number) or was_refused
+
+  // This doesn't go through `note`, since the game has to keep the time that it had.
+  if must_put_back {
+    @drafts[number] = Draft { number, layout: @opened[number], page }
   }
 
-  @drafts[number] = Draft { number, layout, page: known else return false }
-  true
+  must_put_back
+}
+
+// Says whether the file has lost some or all of a page that it had.
+fn has_lost(before: read Page?, now: read Page?) -> Bool {
+  earlier = before else return false
+  page = now else return true
+  page.lacks(earlier)
 }
 
 fn Knowledge.report(edit self, take trouble: Trouble) { @trouble = trouble }
@@ -151,7 +170,8 @@ pub fn keep_syncing() {
   while tasks.sleep(period) is :woke { sync() }
 }
 
-// Runs something that she does to this peach, and notes the game if that changes it.
+// Runs something that she does to this peach, and notes the game if that changes it. That includes
+// a game at turn 0, whose page isn't listed (see `Page.is_listed`).
 pub fn noting_changes(edit app: App, play: fn(edit App)) {
   before = app.bookmark()
   play(edit app)

@@ -21,7 +21,11 @@ pub data Page {
   bookmark: Bookmark,
   changed: Moment,
   best: Finished?,
-  is_listed: Bool,  // false until the first step or wait, as when V has only just begun
+  // A page is made unlisted at turn 0, and `absorb` keeps a peach listed once it has been. An
+  // unlisted page is still saved, since after a restart it has the cleared game, and has to replace
+  // the game that was kept. V before its first move saves one too, just as any change does, though
+  // that page opens as a new game.
+  is_listed: Bool,
 }
 
 pub data Notebook { pages: Map<u32, Page> }
@@ -92,26 +96,29 @@ spec fn has_absorbed(before: Page, other: Page, after: Page) -> Bool {
     }
 }
 
-// Returns false, and leaves the page that's there alone, if that isn't sound.
-pub fn Notebook.enter(edit self, draft: Draft) -> Bool {
+// Adds a draft to its peach's page, but leaves a page that isn't sound as it is. The keeper holds
+// back drafts for the pages that it has refused, but the file may have changed since it last
+// looked.
+pub fn Notebook.enter(edit self, draft: Draft) {
   claim every number: u32 {
     number == draft.number or @pages.get(number) == (old @pages).get(number)
   }
 
   claim if (old @pages).get(draft.number) is some(kept) {
-    result == kept.is_sound(draft.layout)
-      and @pages.get(draft.number) is some(now)
-      and if result { has_absorbed(kept, draft.page, now) } else { now == kept }
+    @pages.get(draft.number) is some(now)
+      and if kept.is_sound(draft.layout) {
+        has_absorbed(kept, draft.page, now)
+      } else {
+        now == kept
+      }
   } else {
-    result and @pages.get(draft.number) == draft.page
+    @pages.get(draft.number) == draft.page
   }
 
   edit kept = @pages.get(draft.number) else {
     @pages[draft.number] = draft.page
-    return true
+    return
   }
 
-  if not kept.is_sound(draft.layout) { return false }
-  kept.absorb(draft.page)
-  true
+  if kept.is_sound(draft.layout) { kept.absorb(draft.page) }
 }

@@ -74,9 +74,6 @@ test "a draft joins its own peach's page, unless that isn't sound" {
   layout = orchard.pick(77).layout
   (sound, refused, mine) = (page(3, changed: 1), page(300, changed: 1), page(4, changed: 2))
   var notebook = Notebook { pages: Map.of_pairs([(1, sound), (2, refused), (3, sound)]) }
-  for number in [u32(1), 2, 4] {
-    expect notebook.enter(Draft { number, layout, page: mine }) == (number != 2)
-  }
-
+  for number in [u32(1), 2, 4] { notebook.enter(Draft { number, layout, page: mine }) }
   expect notebook.pages == Map.of_pairs([(1, mine), (2, refused), (3, sound), (4, mine)])
 }

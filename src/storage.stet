@@ -11,7 +11,8 @@ pub data Trouble { message: Text }
 const patience = 2s
 
 // Adds the drafts to whatever the file holds by now, and returns that. With no drafts, this only
-// reads. A draft is left out if its peach's page isn't sound.
+// reads. A draft is left out if its peach's page isn't sound, which the keeper finds when it
+// reviews the notebook that's returned.
 pub fn exchange(drafts: [Draft]) -> Notebook fails Trouble {
   place = folder() catch e { fail Trouble { message: "{e}" } }
   {
@@ -51,7 +52,7 @@ fn save(place: Path, drafts: [Draft]) -> Notebook {
   var stored: Notebook? = none
   io.update(file_in(place), wait: patience, contents => {
     var notebook = decoded(place, contents)
-    for draft in drafts { _ = notebook.enter(draft) }
+    for draft in drafts { notebook.enter(draft) }
     encoded = seal.encode(notebook)
     stored = notebook
     encoded
