@@ -5,9 +5,10 @@ import ./contents { Contents }
 import ./forecast { Forecast }
 import ./game { Action, Game, Layout, Refusal, is_allowed, played }
 import ./grid { Direction }
-import ./notebook { Bookmark, Cleared, Page, could_be_cleared }
+import ./notebook { Bookmark, Page, could_be_cleared }
 import ./orchard { Puzzle }
 import ./peach { Mold }
+import ./play { Play, has_taken_back }
 import ./results { Finished, is_kept_or_beaten, is_true }
 
 // The forecasts for one moment of a game, which are too slow to work out for every frame.
@@ -43,26 +44,23 @@ pub type Rebuff = refused(Refusal) | no_best
 pub type App {
   pub readonly number: u32,
   puzzle: Puzzle,
-  history: List<Action> = [],
+  pub readonly play: Play = Play.new(),
   pub readonly game: Game,
   pub readonly outlook: Outlook,
   is_peeled: Bool = false,
   pub shows_rules: Bool = false,
   pub list: Contents? = none,  // while it's open
   pub readonly autoplay: Autoplay? = none,
-  pub readonly in_hand: Mold? = none,  // the spore that she's ready to plant
   pub readonly rebuff: Rebuff? = none,
   pub readonly best: Finished? = none,
   pub readonly is_new_best: Bool = false,  // whether her last move set it
-  pub readonly counts: Bool = true,        // false while V plays, or any of its moves is kept
-  is_watched: Bool = false,                // V or B made its moves, and she has made none since
-  pub readonly cleared: Cleared? = none,   // the game that a restart cleared, for undo
+  pub readonly cleared: Play? = none,      // the game that a restart cleared, for undo
 }
   // She plays the peach that was dealt for this number, so all that `pick` claims is true of it.
   claim @puzzle == orchard.pick(@number)
 
-  // Replaying the history gives the game, which is what lets her undo.
-  claim played(@puzzle.layout, @history) == @game
+  // Replaying the moves gives the game, which is what lets her undo.
+  claim played(@puzzle.layout, @play.moves) == @game
 
   // The forecasts are never out of date.
   claim @outlook.as_planted == Forecast.of(@game)
@@ -71,46 +69,63 @@ pub type App {
   }
 
   // She only holds a spore that she has.
-  claim if @in_hand is some(mold) { @game.pouch.has(mold) }
+  claim if @play.in_hand is some(mold) { @game.pouch.has(mold) }
 
-  // The cleared game is one of this peach's. Only a restart replaces it, and only undo uses it up.
+  // The cleared game is one of this peach's, and most commands leave it alone.
   claim if @cleared is some(cleared) { could_be_cleared(@puzzle.layout, cleared) }
-  claim every method except [restart, show_solution, show_best, undo, bring_back, deal, resume] {
-    @cleared == old @cleared
+  claim every method except [
+    restart,  // These three clear a game, as `has_cleared` says.
+    show_solution,
+    show_best,
+    undo,  // This uses it up.
+    deal,  // These two open another peach, which has its own.
+    resume,
+  ] { @cleared == old @cleared }
+
+  // Only watching a game never costs her the one that's remembered, even when she clears it. The
+  // other three exceptions above still apply.
+  claim every method except [undo, deal, resume] {
+    if old @play.is_watched and old @cleared is not none { @cleared == old @cleared }
   }
 
-  // Only watching a game never costs her the one that's remembered.
-  claim every method except [undo, bring_back, deal, resume] {
-    if old @is_watched and old @cleared is not none { @cleared == old @cleared }
-  }
-
-  // A game that she has only watched stays that way until it gains a move or loses them all.
-  claim every method except [undo, bring_back, resume] {
-    if @history == old @history and not @history.is_empty() { @is_watched == old @is_watched }
-  }
-
-  // A best is the true result of a game on this peach, and it never gets worse.
+  // A best is the true result of a game on this peach, and it never gets worse. `deal` starts on
+  // another peach, with no best.
   claim if @best is some(best) { is_true(@puzzle.layout, best) }
   claim every method except [deal] { is_kept_or_beaten(old @best, @best) }
 
-  // Unless it comes from the notebook, a new best is the game that she's playing, and that counts.
+  // A new best is the game that she's playing, and that counts. `resume` and `learn_best` take one
+  // from the notebook instead.
   claim every method except [deal, resume, learn_best] {
-    @best == old @best or (old @counts and @best is some(best) and best.moves == @history)
+    @best == old @best or (old @play.counts and @best is some(best) and best.moves == @play.moves)
   }
 
-  // The solution never counts, and nor does what she makes of it, until none of its moves is left
-  // or undo brings back another game.
-  claim if @autoplay == :solving { not @counts }
-  claim every method except [undo, bring_back, resume] {
-    old @counts or not @counts or @history.is_empty()
+  // The solution never counts, and at turn 0, with nothing playing by itself, a game always does.
+  claim if @autoplay == :solving { not @play.counts }
+  claim if @play.moves.is_empty() and @autoplay is none { @play.counts }
+
+  // The last three claims follow one game. They leave out `take_up`, which swaps it for another,
+  // and `undo` and `resume`, which call that and have claims of their own on whose game she then
+  // has.
+
+  // A game that she has only watched stays that way until it gains a move or loses them all.
+  claim every method except [take_up, undo, resume] {
+    if @play.moves == old @play.moves and not @play.moves.is_empty() {
+      @play.is_watched == old @play.is_watched
+    }
   }
 
-  // At turn 0, with nothing playing by itself, play counts, and only V stops that.
-  claim if @history.is_empty() and @autoplay is none { @counts }
-  claim every method except [show_solution, undo, bring_back, resume] { @counts or not old @counts }
+  // A game that doesn't count only counts again once none of its moves is left.
+  claim every method except [take_up, undo, resume] {
+    old @play.counts or not @play.counts or @play.moves.is_empty()
+  }
+
+  // Only V, which is `show_solution`, stops a game counting.
+  claim every method except [take_up, undo, resume, show_solution] {
+    @play.counts or not old @play.counts
+  }
 
 pub fn App.new(number: u32) -> App {
-  claim result.number == number and result.history.is_empty()
+  claim result.number == number and result.play.moves.is_empty()
   claim result.best is none and result.cleared is none
 
   puzzle = orchard.pick(number)
@@ -120,13 +135,13 @@ pub fn App.new(number: u32) -> App {
 
 // The forecast to draw, which counts the spore in her hand if she can plant it here.
 pub fn App.forecast(self) -> read Forecast {
-  claim if @in_hand is some(mold) and Forecast.after_planting(@game, mold) is some(preview) {
+  claim if @play.in_hand is some(mold) and Forecast.after_planting(@game, mold) is some(preview) {
     result == preview
   } else {
     result == Forecast.of(@game)
   }
 
-  if @in_hand is some(mold) and @outlook.previews.get(mold) is some(preview) { return preview }
+  if @play.in_hand is some(mold) and @outlook.previews.get(mold) is some(preview) { return preview }
   @outlook.as_planted
 }
 
@@ -158,13 +173,13 @@ pub fn App.wait(edit self) {
 pub fn App.plant(edit self) {
   claim terminates
   claim never panics
-  claim if old @in_hand is some(mold) {
+  claim if old @play.in_hand is some(mold) {
     has_tried(old self, :plant(mold), self)
   } else {
     has_same_game(old self, self)
   }
 
-  if @in_hand is some(mold) { @act(:plant(mold)) } else { @rebuff = :refused(:no_spore) }
+  if @play.in_hand is some(mold) { @act(:plant(mold)) } else { @rebuff = :refused(:no_spore) }
 }
 
 // Takes a spore of this mold in hand, or puts it away if it's there already.
@@ -177,7 +192,7 @@ pub fn App.choose(edit self, mold: Mold) {
   }
 
   @rebuff = none
-  @in_hand = if @in_hand == mold { none } else { mold }
+  @play.in_hand = if @play.in_hand == mold { none } else { mold }
 }
 
 pub fn App.let_settle(edit self) {
@@ -187,18 +202,18 @@ pub fn App.let_settle(edit self) {
 }
 
 pub fn App.show_solution(edit self) {
-  claim not @counts and has_cleared(old self, self) and @autoplay == :solving
+  claim not @play.counts and has_cleared(old self, self) and @autoplay == :solving
 
   @restart()
-  @counts = false
+  @play = Play.for_solution()
   @autoplay = :solving
 }
 
 pub fn App.show_best(edit self) {
   claim if old @best is none {
-    has_same_game(old self, self) and @counts == old @counts and @cleared == old @cleared
+    has_same_game(old self, self) and @play.counts == old @play.counts and @cleared == old @cleared
   } else {
-    has_cleared(old self, self) and @counts and @autoplay is some(:replaying(_))
+    has_cleared(old self, self) and @play.counts and @autoplay is some(:replaying(_))
   }
 
   best = @best else {
@@ -218,17 +233,17 @@ pub fn App.stop_autoplay(edit self) {
   claim has_same_game(old self, self)
 
   @autoplay = none
-  if @history.is_empty() { @counts = true }
+  @play.hand_over()
 }
 
 pub fn App.tick(edit self) {
   // The moves that V and B make are only watched, to the very end. Enter's waiting is her own.
-  claim if @history != old @history { @is_watched == (old @autoplay != :settling) }
+  claim if @play.moves != old @play.moves { @play.is_watched == (old @autoplay != :settling) }
   claim if @autoplay == :settling { old @autoplay == :settling }
 
   if @next_scripted_action() is some(action) {
     // Taking a spore in hand gets a tick of its own, so that its roads show before it's planted.
-    if action is :plant(mold) and @in_hand != mold {
+    if action is :plant(mold) and @play.in_hand != mold {
       @choose(mold)
     } else {
       @act(action, is_watched: true)
@@ -245,8 +260,8 @@ pub fn App.tick(edit self) {
 
 fn App.next_scripted_action(self) -> Action? {
   match try @autoplay {
-    :solving => @puzzle.solution.get(@history.size)
-    :replaying(moves) => moves.get(@history.size)
+    :solving => @puzzle.solution.get(@play.moves.size)
+    :replaying(moves) => moves.get(@play.moves.size)
     :finishing | :settling => none
   }
 }
@@ -257,61 +272,37 @@ pub fn App.undo(edit self) {
   claim terminates
   claim never panics
   claim @puzzle == old @puzzle and @number == old @number
-  claim if (old @history).is_empty() and old @cleared is some(cleared) {
-    is_playing(self, cleared) and @cleared is none and @autoplay is none and not @is_new_best
+  claim if (old @play.moves).is_empty() and old @cleared is some(cleared) {
+    @play == cleared and @cleared is none and @autoplay is none and not @is_new_best
   } else {
-    has_taken_back(old @history, @history)
-      and @counts == (old @counts or (@history.is_empty() and @autoplay is none))
+    has_taken_back(old @play.moves, @play.moves)
+      and @play.counts == (old @play.counts or (@play.moves.is_empty() and @autoplay is none))
       and @cleared == old @cleared
   }
 
-  claim if not (old @history).is_empty() and not @history.is_empty() {
-    @is_watched == old @is_watched
+  claim if not (old @play.moves).is_empty() and not @play.moves.is_empty() {
+    @play.is_watched == old @play.is_watched
   }
 
-  undone = copy (@history.last() else return @bring_back())
-  history = taken_back(@history)
-  proof game.a_prefix_can_be_played(@puzzle.layout, @history, history.size)
-  @go_back_to(history)
-  if undone is :plant(mold) { @in_hand = mold }
-}
+  if @play.moves.is_empty() {
+    if @cleared.take() is some(cleared) { @take_up(cleared) }
+    return
+  }
 
-fn taken_back(take history: List<Action>) -> List<Action> {
-  claim terminates
-  claim never panics
-  claim has_taken_back(old history, result)
-
-  undone = history.pop()
-  while undone == :wait and history.last() == :wait { _ = history.pop() }
-  history
-}
-
-fn App.bring_back(edit self) {
-  cleared = @cleared.take() else return
-  @stop_autoplay()
-  @go_back_to(cleared.moves)
-  @in_hand = cleared.in_hand
-  @counts = cleared.counts
-  @is_watched = cleared.is_watched
+  var earlier = copy @play
+  earlier.take_back()
+  proof game.a_prefix_can_be_played(@puzzle.layout, @play.moves, earlier.moves.size)
+  @take_up(earlier)
 }
 
 pub fn App.restart(edit self) {
   claim terminates
   claim never panics
-  claim has_cleared(old self, self) and @counts
+  claim has_cleared(old self, self) and @play.counts
 
-  if not @history.is_empty() and (@cleared is none or not @is_watched) {
-    @cleared = Cleared {
-      moves: @history,
-      in_hand: @in_hand,
-      counts: @counts,
-      is_watched: @is_watched,
-    }
-  }
-
-  proof game.a_prefix_can_be_played(@puzzle.layout, @history, 0)
-  @go_back_to([])
-  @stop_autoplay()
+  if not @play.moves.is_empty() and (@cleared is none or not @play.is_watched) { @cleared = @play }
+  proof game.a_prefix_can_be_played(@puzzle.layout, @play.moves, 0)
+  @take_up(Play.new())
 }
 
 pub fn App.next_number(self) -> u32 {
@@ -322,26 +313,17 @@ pub fn App.next_number(self) -> u32 {
 
 // Starts afresh on another peach. Only `keeper` calls this, and follows it with the kept game.
 pub fn App.deal(edit self, number: u32) {
-  claim @number == number and @history.is_empty() and @cleared is none
+  claim @number == number and @play.moves.is_empty() and @cleared is none
 
   self = App { ..App.new(number), is_peeled: @is_peeled }
 }
 
 pub fn App.layout(self) -> read Layout { @puzzle.layout }
 
-pub fn App.bookmark(self) -> Bookmark {
-  Bookmark {
-    moves: @history,
-    in_hand: @in_hand,
-    counts: @counts,
-    is_settled: @game.is_over(),
-    cleared: @cleared,
-    is_watched: @is_watched,
-  }
-}
+pub fn App.bookmark(self) -> Bookmark { Bookmark.of(@play, @game.is_over(), @cleared) }
 
 pub fn App.page(self, changed: Moment) -> Page {
-  Page { bookmark: @bookmark(), changed, best: @best, is_listed: not @history.is_empty() }
+  Page { bookmark: @bookmark(), changed, best: @best, is_listed: not @play.moves.is_empty() }
 }
 
 // Takes up the game that the notebook has kept for this peach.
@@ -350,35 +332,21 @@ pub fn App.resume(edit self, page: Page) {
   claim @bookmark() == Bookmark {
     ..page.bookmark,
     counts: page.bookmark.counts or page.bookmark.moves.is_empty(),
-    is_watched: page.bookmark.is_watched else @is_watched,
+    is_watched: page.bookmark.is_watched else @play.is_watched,
   }
 
   claim @autoplay is none and @number == old @number
   claim if old @best is none { @best == page.best }
 
-  @stop_autoplay()
-  @go_back_to(page.bookmark.moves)
-  @in_hand = page.bookmark.in_hand
-  @counts = page.bookmark.counts or @history.is_empty()
-  @is_watched = page.bookmark.is_watched else @could_be_watched_solution()
+  @take_up(page.bookmark.play(@puzzle.solution))
   @cleared = page.bookmark.cleared
   if page.best is some(best) { @learn_best(best) }
 }
 
-// Says whether V could have made all of this game's moves. If it was really hers, V can make them
-// again, so it's safe to take it as watched.
-fn App.could_be_watched_solution(self) -> Bool {
-  for index, action in @history {
-    if action != (@puzzle.solution.get(index) else :wait) { return false }
-  }
-
-  not @counts
-}
-
 // Takes a best from the notebook, if it's true and beats hers.
 pub fn App.learn_best(edit self, kept: Finished) {
-  claim has_same_game(old self, self) and @in_hand == old @in_hand
-  claim @counts == old @counts and @autoplay == old @autoplay and @number == old @number
+  claim has_same_game(old self, self) and @play.in_hand == old @play.in_hand
+  claim @play.counts == old @play.counts and @autoplay == old @autoplay and @number == old @number
   claim @best
     == if kept.improves_on(old @best) and is_true(@puzzle.layout, kept) { kept } else { old @best }
 
@@ -388,53 +356,36 @@ pub fn App.learn_best(edit self, kept: Finished) {
   if @rebuff == :no_best { @rebuff = none }
 }
 
-fn App.go_back_to(edit self, take history: List<Action>) {
-  @history = history
-  @game = replayed(@puzzle, @history)
+// Puts another game of this peach on the screen, standing still. Undoing, restarting and resuming
+// all come through here.
+fn App.take_up(edit self, take play: Play) {
+  play.hand_over()
+  @game = replayed(@puzzle, play.moves)
+  if play.in_hand is some(mold) and not @game.pouch.has(mold) { play.in_hand = none }
+  @play = play
   @outlook = Outlook.of(@game)
+  @autoplay = none
   @rebuff = none
   @is_new_best = false
-  if @in_hand is some(mold) and not @game.pouch.has(mold) { @in_hand = none }
-  if @history.is_empty() {
-    @is_watched = false
-    if @autoplay is none { @counts = true }
-  }
 }
 
-fn replayed(puzzle: Puzzle, history: [Action]) -> Game {
-  Game.replay(puzzle.layout, history) catch _ { panic("all of this has been played before") }
+fn replayed(puzzle: Puzzle, moves: [Action]) -> Game {
+  Game.replay(puzzle.layout, moves) catch _ { panic("all of this has been played before") }
 }
 
 spec fn has_same_game(before: App, after: App) -> Bool {
-  after.puzzle == before.puzzle and after.history == before.history
+  after.puzzle == before.puzzle and after.play.moves == before.play.moves
 }
 
 // She's back at the start, and the game that she had is remembered, unless it had no moves, or she
 // only watched it and another is remembered.
 spec fn has_cleared(before: App, after: App) -> Bool {
   after.puzzle == before.puzzle
-    and after.history.is_empty()
-    and if before.history.is_empty() or (before.is_watched and before.cleared is not none) {
+    and after.play.moves.is_empty()
+    and if before.play.moves.is_empty() or (before.play.is_watched and before.cleared is not none) {
       after.cleared == before.cleared
     } else {
-      after.cleared is some(cleared) and is_playing(before, cleared)
-    }
-}
-
-spec fn is_playing(app: App, game: Cleared) -> Bool {
-  app.history == game.moves
-    and app.in_hand == game.in_hand
-    and app.counts == game.counts
-    and app.is_watched == game.is_watched
-}
-
-// The last step or planting is gone, or else all of the waiting at the end.
-spec fn has_taken_back(before: [Action], after: [Action]) -> Bool {
-  after.is_prefix_of(before)
-    and if before.last() is some(last) and last is not :wait {
-      after.size == before.size - 1
-    } else {
-      after.last() != :wait and every action in before[after.size..] { action == :wait }
+      after.cleared == before.play
     }
 }
 
@@ -442,19 +393,23 @@ spec fn has_taken_back(before: [Action], after: [Action]) -> Bool {
 // was.
 spec fn has_tried(before: App, action: Action, after: App) -> Bool {
   after.puzzle == before.puzzle
-    and after.history
-      == if is_allowed(before.game, action) { before.history + [action] } else { before.history }
-    and after.is_watched == (before.is_watched and not is_allowed(before.game, action))
+    and after.play.moves
+      == if is_allowed(before.game, action) {
+        before.play.moves + [action]
+      } else {
+        before.play.moves
+      }
+    and after.play.is_watched == (before.play.is_watched and not is_allowed(before.game, action))
 }
 
 fn App.act(edit self, action: Action, is_watched: Bool = false) {
   // Whoever is playing, what's planted is the spore that she's holding, whose roads are shown.
-  proved require if action is :plant(mold) { @in_hand == mold }
+  proved require if action is :plant(mold) { @play.in_hand == mold }
 
   // A game that counts and settles becomes the best, unless it only ties or does worse.
-  claim if old @counts
+  claim if old @play.counts
       and is_allowed(old @game, action)
-      and Finished.of(@puzzle.layout, @history) is some(finished) {
+      and Finished.of(@puzzle.layout, @play.moves) is some(finished) {
     @best
       == if old @best is some(held) and not finished.result.beats(held.result) {
         held
@@ -470,12 +425,12 @@ fn App.act(edit self, action: Action, is_watched: Bool = false) {
   }
 
   @rebuff = none
-  @history.push(action)
-  @is_watched = is_watched
+  @play.add(action, is_watched)
   @outlook = Outlook.of(@game)
-  if action is :plant(_) { @in_hand = none }
-  if @game.pouch.size > carried { @in_hand = @game.pouch.last() }
-  if @game.is_over() and @counts and Finished.of(@puzzle.layout, @history) is some(finished) {
+  if @game.pouch.size > carried { @play.in_hand = @game.pouch.last() }
+  if @game.is_over()
+      and @play.counts
+      and Finished.of(@puzzle.layout, @play.moves) is some(finished) {
     @is_new_best = finished.improves_on(@best)
     if @is_new_best { @best = finished }
   }

@@ -11,13 +11,13 @@ test "undoing a planting puts the spore back in her hand" {
   var app = holding_green()
   app.plant()
   app.undo()
-  expect app.game == holding_green().game and app.in_hand == :green
+  expect app.game == holding_green().game and app.play.in_hand == :green
 }
 
 test "undoing a step puts back the spore that she found" {
   var app = holding_green()
   app.undo()
-  expect app.game.turn == 2 and app.in_hand is none and app.game.spores.size == 6
+  expect app.game.turn == 2 and app.play.in_hand is none and app.game.spores.size == 6
 }
 
 test "one undo takes back a whole run of waiting, even after the end" {
@@ -66,7 +66,9 @@ type FewCommands = List<Command> where it.size <= 8
 test "every spore is accounted for later in a game too" (moves: u8, commands: FewCommands) {
   var app = App.new(1)
   solution = app.puzzle.solution
-  app.go_back_to(copy solution[..moves % (solution.size + 1)])
+  app.take_up(
+    Play.kept(solution[..moves % (solution.size + 1)], none, counts: true, is_watched: false)
+  )
   for command in commands { obey_and_check(edit app, command) }
 }
 
@@ -81,18 +83,18 @@ fn obey_and_check(edit app: App, command: Command) {
   }
 
   game = app.game
-  expect game == Game.replay(app.puzzle.layout, app.history) and app.outlook == Outlook.of(game)
-  expect game.spores.size + game.pouch.size + app.history.count(done => done is :plant(_)) <= 6
-  if app.in_hand is some(mold) { expect game.pouch.has(mold) }
+  expect game == Game.replay(app.puzzle.layout, app.play.moves) and app.outlook == Outlook.of(game)
+  expect game.spores.size + game.pouch.size + app.play.moves.count(done => done is :plant(_)) <= 6
+  if app.play.in_hand is some(mold) { expect game.pouch.has(mold) }
 
   // She can't step onto mold, so she has picked up just the spores that lay on her trail.
   dealt = app.puzzle.layout.spores
-  visited = trail(game.nest, app.history)
+  visited = trail(game.nest, app.play.moves)
   expect game.spores
     == dealt.filter(spore => not visited.has(spore.spot) and game.peach.is_bare(spore.spot))
   for mold in Mold.all {
     picked = dealt.count(spore => spore.mold == mold and visited.has(spore.spot))
-    planted = app.history.count(done => done == :plant(mold))
+    planted = app.play.moves.count(done => done == :plant(mold))
     expect game.pouch.count(carried => carried == mold) == picked - planted
   }
 }
@@ -114,9 +116,9 @@ test "the solution plants the spore that she's holding, and still reaches every 
   var app = App.new(each(0, 14, 23))
   app.show_solution()
   for _ in 0..1000 {
-    (held, moves) = (app.in_hand, app.history.size)
+    (held, moves) = (app.play.in_hand, app.play.moves.size)
     app.tick()
-    if app.history.get(moves) is some(:plant(mold)) { expect held == mold }
+    if app.play.moves.get(moves) is some(:plant(mold)) { expect held == mold }
   }
 
   expect app.autoplay is none and app.game.is_over() and app.game.score() == 7
@@ -129,7 +131,7 @@ test "a game comes back just as it was left, and undoes in the same way" (comman
 
   var back = App.new(1)
   back.resume(left.page(Moment.epoch()))
-  while not left.history.is_empty() or left.cleared is not none {
+  while not left.play.moves.is_empty() or left.cleared is not none {
     left.undo()
     back.undo()
     expect back == left
@@ -185,5 +187,6 @@ test "if an older notebook doesn't say who played, a game that V could have is t
   page.bookmark.is_watched = none
   back.resume(page)
   back.restart()
-  expect back.cleared?.moves == if is_watched { holding_green().history } else { left.history }
+  expect back.cleared?.moves
+    == if is_watched { holding_green().play.moves } else { left.play.moves }
 }

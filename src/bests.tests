@@ -47,7 +47,9 @@ test "with no best, B only says so" {
   expect window.press("B").contains("There's no best")
   window.wait(1s)
   app = window.app
-  expect app.game == before.game and app.in_hand == before.in_hand and app.counts == before.counts
+  expect app.game == before.game
+    and app.play.in_hand == before.play.in_hand
+    and app.play.counts == before.play.counts
   expect not window.press("u").contains("There's no best")
 }
 

@@ -78,7 +78,8 @@ test "the map and the counts show what waiting really ends in" {
   expect text.contains("Wells: {waited_out(window.app.game).score()} of 7")
 
   var shown = copy window.app.game
-  if window.app.in_hand is some(mold) and window.app.game.after(:plant(mold)) is some(planted) {
+  if window.app.play.in_hand is some(mold)
+      and window.app.game.after(:plant(mold)) is some(planted) {
     shown = planted
     row = text.lines().first_where(line => line.contains("{mold.name} x")) else panic("no row")
     expect row.contains(" {waited_out(shown).score()} well")

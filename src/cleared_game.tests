@@ -22,7 +22,7 @@ test "u or Backspace brings back a game with its spore put away, even after a se
   var window = Window.new()
   _ = window.press("ssddd1RR")
   expect window.press(each(Keystroke.undo.sent_as)).contains("No. 77, turn 5")
-  expect window.app.game.pouch == [:blue] and window.app.in_hand is none
+  expect window.app.game.pouch == [:blue] and window.app.play.in_hand is none
 }
 
 test "I undo what I've played since, then the restart, and then the cleared game's own moves" {

@@ -68,7 +68,7 @@ fn prospects(app: App) -> Text? {
 // This works back from planting a spore, to holding one, to finding one.
 fn next_step(app: App) -> Text {
   game = app.game
-  if app.in_hand is some(mold) {
+  if app.play.in_hand is some(mold) {
     if game.refusal(:plant(mold)) is some(reason) { return explanation(reason) }
     return "Space plants the {mold.name} spore. The dots are the roads that it would leave."
   }

@@ -100,7 +100,7 @@ fn missed_wells_on(text: Str) -> Int { board_of(text).sum(line => line.count("()
 test "if the spore in her hand would spoil a win, the bottom line says so" {
   var window = Window.new()
   holding = window.press(quick.keys + to_the_violet_spore)
-  expect holding.contains("No. 77, turn 46") and window.app.in_hand == :violet
+  expect holding.contains("No. 77, turn 46") and window.app.play.in_hand == :violet
   expect missed_wells_on(holding) == 1 and bottom_line(holding) == planting_would_miss
   put_away = window.press("3")
   expect missed_wells_on(put_away) == 0 and bottom_line(put_away) == all_reached

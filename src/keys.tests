@@ -15,7 +15,7 @@ test "arrows, wasd and hjkl all walk" {
 
 test "a spore that she picks up is in her hand, and Space plants it" {
   var window = Window.new(1)
-  expect window.press("sss").contains("green x1") and window.app.in_hand == :green
+  expect window.press("sss").contains("green x1") and window.app.play.in_hand == :green
   expect window.press(" s").contains("empty")
   expect window.app.game.peach.cells[spot_at(13, 13)] == :mold(:green)
 }
@@ -24,7 +24,7 @@ test "a spore's number puts it away, and takes it out again" {
   var window = Window.new(1)
   expect window.press("sss2 ").contains("hold it first") and window.app.game.pouch == [:green]
   expect window.press("2").contains("Space plants the green spore")
-  expect window.press("1").contains("hold it first") and window.app.in_hand == :green
+  expect window.press("1").contains("hold it first") and window.app.play.in_hand == :green
 }
 
 test "u and Backspace undo, R restarts, and N deals the next peach" {

@@ -49,7 +49,7 @@ test "V alone doesn't put a peach in the list, and the game still counts" {
   var window = Window.new()
   list = window.press("Vxp")
   expect list.contains("0 peaches, 0 won in full") and window.press("sw\r") == list
-  expect Window.reopened().app.counts
+  expect Window.reopened().app.play.counts
 }
 
 test "in the list, p and Esc close it, q quits, and no key but Enter touches the game" {

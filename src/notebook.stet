@@ -2,19 +2,43 @@
 import bytes { Bytes }
 import ./game { Action, Game, Layout, played }
 import ./peach { Mold }
+import ./play { Play }
 import ./results { Finished, is_kept_or_beaten, is_true }
 
-// A game as it was just before a restart, which undo can bring back.
-pub data Cleared { moves: List<Action>, in_hand: Mold?, counts: Bool, is_watched: Bool = false }
-
-// A game as she left it.
+// A game as she left it. It has a Play's fields laid flat, because that's how they're saved.
 pub data Bookmark {
   moves: List<Action>,
   in_hand: Mold?,
   counts: Bool,
   is_settled: Bool,  // kept, like a best's result, because the list has no time to deal each peach
-  cleared: Cleared? = none,
+  cleared: Play? = none,
   is_watched: Bool? = none,  // none if it's from a notebook that didn't record this
+}
+
+pub fn Bookmark.of(play: Play, is_settled: Bool, cleared: Play?) -> Bookmark {
+  Bookmark {
+    moves: play.moves,
+    in_hand: play.in_hand,
+    counts: play.counts,
+    is_settled,
+    cleared,
+    is_watched: play.is_watched,
+  }
+}
+
+// The peach's solution is only needed for an older notebook.
+pub fn Bookmark.play(self, solution: [Action]) -> Play {
+  Play.kept(@moves, @in_hand, @counts, @is_watched else @could_be_watched_solution(solution))
+}
+
+// An older notebook doesn't say who played, so this says whether V could have made every move. If
+// the game was really hers, V can make them again, so it's safe to take it as watched.
+fn Bookmark.could_be_watched_solution(self, solution: [Action]) -> Bool {
+  for index, action in @moves {
+    if action != (solution.get(index) else :wait) { return false }
+  }
+
+  not @counts and not @moves.is_empty()
 }
 
 pub data Page {
@@ -35,17 +59,22 @@ pub Notebook is Bytes { is_saved = true }
 // A page that's waiting to be saved, with the peach that it was played on.
 pub data Draft { number: u32, layout: Layout, page: Page }
 
-// Says whether a restart could have cleared this game from this peach.
-pub fn Cleared.is_sound(self, layout: Layout) -> Bool {
-  claim result == could_be_cleared(layout, self)
+// Returns none if the rules refuse one of the moves, or they don't leave her this spore to hold.
+fn checked_game(layout: Layout, moves: [Action], in_hand: Mold?) -> Game? {
+  game = Game.replay(layout, moves) catch _ { return none }
+  if in_hand is some(mold) and not game.pouch.has(mold) { return none }
+  game
+}
 
-  game = Game.replay(layout, @moves) catch _ { return false }
-  if @in_hand is some(mold) and not game.pouch.has(mold) { return false }
-  not @moves.is_empty()
+// Says whether a restart could have cleared this game from this peach.
+fn is_sound_as_cleared(layout: Layout, cleared: Play) -> Bool {
+  claim result == could_be_cleared(layout, cleared)
+
+  not cleared.moves.is_empty() and checked_game(layout, cleared.moves, cleared.in_hand) is not none
 }
 
 // It has moves, the rules allow them, and she has the spore that she's holding.
-pub spec fn could_be_cleared(layout: Layout, cleared: Cleared) -> Bool {
+pub spec fn could_be_cleared(layout: Layout, cleared: Play) -> Bool {
   not cleared.moves.is_empty()
     and played(layout, cleared.moves) is some(game)
     and if cleared.in_hand is some(mold) { game.pouch.has(mold) }
@@ -60,9 +89,11 @@ pub fn Page.is_sound(self, layout: Layout) -> Bool {
       and (if @bookmark.cleared is some(cleared) { could_be_cleared(layout, cleared) })
       and (if @best is some(best) { is_true(layout, best) }))
 
-  game = Game.replay(layout, @bookmark.moves) catch _ { return false }
-  if @bookmark.in_hand is some(mold) and not game.pouch.has(mold) { return false }
-  if @bookmark.cleared is some(cleared) and not cleared.is_sound(layout) { return false }
+  game = checked_game(layout, @bookmark.moves, @bookmark.in_hand) else return false
+  if @bookmark.cleared is some(cleared) and not is_sound_as_cleared(layout, cleared) {
+    return false
+  }
+
   if @best is some(best) and Finished.of(layout, best.moves) != best { return false }
   @bookmark.is_settled == game.is_over()
 }

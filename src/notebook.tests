@@ -57,17 +57,20 @@ test "a page isn't sound if its cleared game goes against the rules" {
   layout = orchard.pick(77).layout
   var kept = page(0, changed: 1)
   moves: List<Action> = [:walk(:down), :walk(:down), :walk(:right), :walk(:right), :walk(:right)]
-  kept.bookmark.cleared = Cleared { moves, in_hand: :blue, counts: true }
+  kept.bookmark.cleared = cleared(moves, :blue)
   expect kept.is_sound(layout)
 
-  edit cleared = kept.bookmark.cleared else panic("it has one")
-  match each(0..3) {
-    0 => cleared.moves[0] = :plant(:blue)
-    1 => cleared.in_hand = :green
-    else => cleared = Cleared { moves: [], in_hand: none, counts: true }
-  }
+  kept.bookmark.cleared = each(
+    cleared([Action.plant(:blue)] + moves[1..], :blue),
+    cleared(moves, :green),
+    cleared([], none),
+  )
 
   expect not kept.is_sound(layout)
+}
+
+fn cleared(moves: [Action], in_hand: Mold?) -> Play {
+  Play.kept(moves, in_hand, counts: true, is_watched: false)
 }
 
 test "a draft joins its own peach's page, unless that isn't sound" {

@@ -20,7 +20,7 @@ const key_summary = """
 pub fn draw(app: App, is_saving: Bool) {
   with_key("MITE ON A PEACH", "? rules")
   ui.label("No. {app.number}, turn {app.game.turn}", style: dim)
-  notice = help.notice(is_saving, app.counts, app.is_new_best)
+  notice = help.notice(is_saving, app.play.counts, app.is_new_best)
   ui.label(notice, style: standing_out, width: :fit)
   ui.label("Wells: {app.outlook.as_planted.score} of {app.game.wells.size}", style: bold)
   ui.label(if app.game.is_over() { "final score" } else { "if she plants no more" }, style: dim)
@@ -59,7 +59,7 @@ fn pouch(app: App) {
 
     name = "{mold.name} x{count}"
     beside(tiles.spore(mold), name.pad_end(13) + wells.pad_start(8), tui.Style {
-      reverse: app.in_hand == mold,
+      reverse: app.play.in_hand == mold,
     })
   }
 

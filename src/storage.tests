@@ -36,7 +36,7 @@ test "a notebook from before there were cleared games still opens, and can be ad
   pages = exchange([]).pages
   var app = App.new(77)
   app.resume(pages[77])
-  expect app.game.turn == 5 and app.in_hand == :blue and pages[77].bookmark.cleared is none
+  expect app.game.turn == 5 and app.play.in_hand == :blue and pages[77].bookmark.cleared is none
   expect not pages[78].bookmark.counts
 
   added = draft(1, 3)

@@ -162,18 +162,17 @@ fn Onlooker.see(edit self, key: GameKey, moves: [Action]) {
 fn look_on(doings: [Doing], check: fn(edit Window, Onlooker)) {
   var window = Window.reopened()
   _ = window.press(poor.keys)
-  best =
-    Finished.of(window.app.layout(), window.app.bookmark().moves + List.filled(194, Action.wait))
+  best = Finished.of(window.app.layout(), window.app.play.moves + List.filled(194, Action.wait))
   window.app.learn_best(best else panic("it has settled"))
   _ = window.press("Rssddd")
   var onlooker = Onlooker {
-    game: Account { moves: window.app.bookmark().moves, is_mine: true },
+    game: Account { moves: window.app.play.moves, is_mine: true },
     remembered: window.app.cleared.map(cleared => Account { moves: cleared.moves, is_mine: true }),
   }
 
   for doing in doings {
     window.carry_out(doing)
-    onlooker.see(doing.key, window.app.bookmark().moves)
+    onlooker.see(doing.key, window.app.play.moves)
     check(edit window, onlooker)
   }
 }
@@ -214,7 +213,7 @@ fn expect_to_count_unless_v_moved(doings: [Doing]) {
   look_on(doings, (edit window, onlooker) => {
     is_all_mine = onlooker.game.moves_by_v == 0
     text = window.frame().text()
-    expect window.app.counts == is_all_mine and text.contains("doesn't count") != is_all_mine
+    expect window.app.play.counts == is_all_mine and text.contains("doesn't count") != is_all_mine
 
     if is_all_mine { own_games.push(onlooker.game.moves) }
     expect poor.is_best_on(text) or own_games.any(moves => moves == window.app.best?.moves)
