@@ -95,24 +95,16 @@ pub fn Peach.grow(edit self) {
     if (old @cells)[spot] is not :skin(_) { @cells[spot] == (old @cells)[spot] }
   }
 
-  // Skin that touches two different molds becomes a road.
-  claim every spot: Spot, one: Mold, other: Mold {
-    if (old @cells)[spot] is :skin(_)
-        and one != other
-        and touches_mold(old @cells, spot, one)
-        and touches_mold(old @cells, spot, other) {
-      @cells[spot] == :road
-    }
-  }
-
-  // So does skin that a mold claims while a rival claims a cell beside it, and no other skin does.
+  // Skin becomes a road if it touches two different molds, or if a mold claims it while a rival
+  // claims a cell beside it. No other skin does.
   claim every spot: Spot {
     if (old @cells)[spot] is :skin(_) {
       (@cells[spot] == :road) == (touches_two_molds(old @cells, spot) or is_tied(old self, spot))
     }
   }
 
-  // A mold gets just the cells that it claims without a tie.
+  // A mold gets just the cells that it claims without a tie, and it only claims ones that it
+  // touches.
   claim every spot: Spot, mold: Mold {
     if (old @cells)[spot] is :skin(_) {
       (@cells[spot] == :mold(mold))
@@ -128,13 +120,6 @@ pub fn Peach.grow(edit self) {
   }
 
   claim @bruised == old @bruised
-
-  // A mold only spreads to cells that it already touched.
-  claim every spot: Spot {
-    if (old @cells)[spot] is :skin(_) and @cells[spot] is :mold(mold) {
-      touches_mold(old @cells, spot, mold)
-    }
-  }
 
   // Nothing heals, and skin that mold touches always wears.
   claim every spot: Spot { life_left(@cells[spot]) <= life_left((old @cells)[spot]) }
