@@ -18,6 +18,30 @@ const spore_count = 6
 const scout_plantings = 5
 const scout_count = 8
 
+// The least distance between two things, in cells as the crow flies. Like everything that steers
+// the random numbers, these can't change without changing every peach.
+const bruise_gap = 7  // between their centers
+const colony_gap = 8
+const colony_to_nest = 7
+const first_spore_gap = 3
+const spore_gap = 4  // from each of the later spores to any spore, a colony or the nest
+const well_gap = 5
+const well_to_nest = 4
+const well_to_colony_or_spore = 2
+
+// The first spores are in sight of the nest, so that she has something to plant early.
+const first_spore_count = 2
+const first_spore_nearest = 3
+const first_spore_farthest = 4
+
+// How many steps a scout carries a spore.
+const shortest_carry = 2
+const longest_carry = 7
+
+// A bruise is a disc, and these are the squares of its radius.
+const smallest_bruise = 4
+const largest_bruise = 10
+
 const all_spots = List.filled_by(area, index => Spot(index))
 
 // Playing `solution` and then waiting reaches every well.
@@ -39,7 +63,7 @@ pub fn pick(number: u32) -> Puzzle {
 
   var rng = random.new(number)
   loop {
-    if attempt(edit rng) is some(puzzle) and is_fair(puzzle) { return puzzle }
+    if candidate(edit rng) is some(puzzle) and is_fair(puzzle) { return puzzle }
   }
 }
 
@@ -86,7 +110,8 @@ fn final_score(layout: Layout, actions: [Action]) -> Size? {
   Forecast.of(game).score
 }
 
-fn attempt(edit rng: Rng) -> Puzzle? {
+// Returns none if there was no room for something, or no scout left roads enough for the wells.
+fn candidate(edit rng: Rng) -> Puzzle? {
   claim if result is some(puzzle) { is_stocked(puzzle.layout) and has_its_wells(puzzle.layout) }
 
   layout = try layout_without_wells(edit rng)
@@ -100,8 +125,8 @@ fn attempt(edit rng: Rng) -> Puzzle? {
   remote = all_spots.filter(spot => {
     not passes(idle, spot)
       and networks.count(network => passes(network, spot)) <= scout_count / 2
-      and is_apart(spot, [nest], 4)
-      and is_apart(spot, occupied, 2)
+      and is_apart(spot, [nest], well_to_nest)
+      and is_apart(spot, occupied, well_to_colony_or_spore)
   })
 
   prove every spot in remote { is_outside_nest(layout, spot) }
@@ -110,7 +135,7 @@ fn attempt(edit rng: Rng) -> Puzzle? {
   prove every spore in layout.spores { occupied.has(spore.spot) }
   for index, scout in scouts {
     sites = remote.filter(spot => networks[index][spot] is not none)
-    if scatter(edit rng, sites, well_count, 5) is some(wells) {
+    if scatter(edit rng, sites, well_count, well_gap) is some(wells) {
       prove every well in wells { remote.has(well) }
       return Puzzle { layout: Layout { ..layout, wells }, solution: scout.actions }
     }
@@ -128,24 +153,23 @@ fn layout_without_wells(edit rng: Rng) -> Layout? {
   claim if result is some(layout) { layout.nest == nest and is_stocked(layout) }
 
   var bruises = List<Spot>()
-  for center in try scatter(edit rng, all_spots, bruise_count, 7) {
-    squared_radius = rng.between(4, 10)
+  for center in try scatter(edit rng, all_spots, bruise_count, bruise_gap) {
+    squared_radius = rng.between(smallest_bruise, largest_bruise)
     bruises += all_spots.filter(spot => squared_distance(spot, center) <= squared_radius)
   }
 
-  far = spots_apart_from([nest], 7)
-  colonies = try scatter(edit rng, far, colony_count, 8)
+  far = spots_apart_from([nest], colony_to_nest)
+  colonies = try scatter(edit rng, far, colony_count, colony_gap)
 
-  // The first two spores are in sight of the nest, so that she has something to plant early.
-  close = all_spots.filter(spot => 9 <= squared_distance(spot, nest) <= 16)
-  first = try scatter(edit rng, close, 2, 3)
-  prove every spot in close { 9 <= squared_distance(spot, nest) <= 16 }
-  prove every spot in first { close.has(spot) and 9 <= squared_distance(spot, nest) <= 16 }
+  close = all_spots.filter(spot => is_in_sight(spot))
+  first = try scatter(edit rng, close, first_spore_count, first_spore_gap)
+  prove every spot in close { is_in_sight(spot) }
+  prove every spot in first { close.has(spot) and is_in_sight(spot) }
   taken = first + colonies + [nest]
-  free = spots_apart_from(taken, 4)
-  rest = try scatter(edit rng, free, spore_count - 2, 4)
+  free = spots_apart_from(taken, spore_gap)
+  rest = try scatter(edit rng, free, spore_count - first_spore_count, spore_gap)
   prove every spot in rest, other in taken {
-    free.has(spot) and squared_distance(spot, other) >= 16
+    free.has(spot) and squared_distance(spot, other) >= spore_gap * spore_gap
   }
 
   proof spores_are_apart(colonies, first, rest)
@@ -160,6 +184,12 @@ fn layout_without_wells(edit rng: Rng) -> Layout? {
 
   proof spots_stock_a_layout(layout, colonies, spores)
   layout
+}
+
+fn is_in_sight(spot: Spot) -> Bool {
+  first_spore_nearest * first_spore_nearest
+    <= squared_distance(spot, nest)
+    <= first_spore_farthest * first_spore_farthest
 }
 
 // Deals the molds out in turn, in a random order.
@@ -215,15 +245,18 @@ fn Scout.fetch_and_plant(edit self, edit rng: Rng) {
 
   mold = rng.choice(@game.pouch) else return
   from_mite = distances(@game.peach, @game.mite)
-  sites = all_spots.filter(
-    spot => from_mite[spot] is some(2..=7) and @game.peach.refusal(spot, mold) is none
-  )
+  sites = all_spots.filter(spot => {
+    from_mite[spot] is some(steps)
+      and shortest_carry <= steps <= longest_carry
+      and @game.peach.refusal(spot, mold) is none
+  })
+
   @walk_to(rng.choice(sites) else return)
 
   // She can't look for a route while she stands on mold, so she steps off what she has planted.
-  if @attempt(:plant(mold)) {
+  if @try_action(:plant(mold)) {
     for direction in Direction.all {
-      if @attempt(:walk(direction)) { return }
+      if @try_action(:walk(direction)) { return }
     }
   }
 }
@@ -240,12 +273,12 @@ fn Scout.walk_to(edit self, goal: Spot) {
   while from_goal[@game.mite] is some(steps) and steps > 0 {
     direction = Direction.all.first_where(way => from_goal[step(@game.mite, way)] == steps - 1)
       else panic("every spot but the goal has a neighbor that's closer")
-    if not @attempt(:walk(direction)) { return }
+    if not @try_action(:walk(direction)) { return }
   }
 }
 
 // Returns false if the game refuses the action.
-fn Scout.attempt(edit self, action: Action) -> Bool {
+fn Scout.try_action(edit self, action: Action) -> Bool {
   @game.act(action) catch _ { return false }
   @actions.push(action)
   true

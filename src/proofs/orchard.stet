@@ -11,10 +11,13 @@ spec fn are_outside_nest(spots: [Spot]) -> Bool {
 
 proof fn spores_are_apart(colonies: [Spot], first: [Spot], rest: [Spot]) {
   require are_distinct(first), are_distinct(rest)
-  require every spot in colonies { squared_distance(spot, nest) >= 49 }
-  require every spot in first { 9 <= squared_distance(spot, nest) <= 16 }
+  require every spot in colonies {
+    squared_distance(spot, nest) >= colony_to_nest * colony_to_nest
+  }
+
+  require every spot in first { is_in_sight(spot) }
   require every spot in rest, other in first + colonies + [nest] {
-    squared_distance(spot, other) >= 16
+    squared_distance(spot, other) >= spore_gap * spore_gap
   }
 
   claim are_distinct(first + rest)
