@@ -225,7 +225,7 @@ test "whatever I do, a game counts just if V made none of its moves" (doings: Do
   expect_to_count_unless_v_moved(doings)
 }
 
-test "V's game counts just once all its moves are undone, even if I then leave it or clear it" {
+test "a game that V began counts only if I undid all its moves, even after I leave or clear it" {
   set_time_limit(120s)
   watching = Doing(:solution, each(Spell.no_time, Spell.one_move, Spell.a_while))
   taking_back = each<List<Doing>>([], [Doing(:undo)], [Doing(:undo, :to_the_end)])
