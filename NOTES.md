@@ -52,6 +52,7 @@ These are the ones that neither SPEC.md nor README.md gives.
 - An older notebook doesn't say who played a game. It's taken as only watched if it doesn't count and `V` would have made just those moves, and otherwise as mine.
 - `R`, `V` and `B` clear nothing at turn 0, so they don't replace the cleared game there. With no best, `B` only says that there's none.
 - A peach's first result is a best, even with no wells. With no planting, its last planting is given as turn 0.
+- A new best is announced only as it's set, and not when its game comes back.
 
 ### Saving
 - A peach enters the list with the first step or wait on it, whoever makes it, and stays there even if its game goes back to turn 0.

@@ -67,7 +67,7 @@ pub fn pick(number: u32) -> Puzzle {
   }
 }
 
-// There are three colonies and six spores, as NOTES.md promises, on different cells outside the
+// There are three colonies and six spores, as README.md promises, on different cells outside the
 // nest.
 spec fn is_stocked(layout: Layout) -> Bool {
   layout.colonies.size == 3
